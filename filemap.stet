@@ -3,7 +3,7 @@
 pub module
 
 import idmap { Id, IdMap }
-import ./core/file { File }
+import ./core/file { File, PageRange }
 import ./core/frames { Frames, each_piece }
 
 // A power of two, up to 1 GiB.
@@ -22,6 +22,10 @@ pub table Refusal | message: Str {
 Refusal is Shown {
   fn text(self) -> Text { @message }
 }
+
+// Bytes that a flush wrote to the disk in one piece. A run starts at a page boundary, and ends at
+// one or at the end of the file.
+pub data Run { file: FileId, offset: Int, size: Int }
 
 // All the files and memory of one simulated computer. A copy of it is an independent snapshot.
 pub type Machine { memory: Frames, files: IdMap<File> }
@@ -55,6 +59,18 @@ pub fn Machine.read_into(self, file: FileId, offset: Int, edit buffer: [u8]) -> 
   count
 }
 
+// Like `read`, but returns what's on the disk, which is what a power cut would leave. Bytes get
+// there when they're flushed, and a change of size gets there at once.
+pub fn Machine.read_disk(self, file: FileId, offset: Int, count: Int) -> List<u8> fails Refusal {
+  var bytes = List.filled(@readable_count(file, offset, count), u8(0))
+  source = @files.at(file.id)
+  each_piece(@page_size(), offset, bytes.size, (page, within, from, to) => {
+    @memory.read(source.disk_frame(page), within, edit bytes[from..to])
+  })
+
+  bytes
+}
+
 fn Machine.readable_count(self, file: FileId, offset: Int, count: Int) -> Int {
   if offset < 0 or count < 0 { fail Refusal.out_of_range }
   (@file_size(file) - offset).clamp(0, count)
@@ -82,7 +98,38 @@ pub fn Machine.truncate(edit self, file: FileId, size: Int) fails Refusal {
   target.shrink_to(edit @memory, size)
 }
 
-// How many pages of memory are in use. A hole in a file takes none.
+// Writes all of a file's dirty pages to the disk, as fsync does, and returns the runs in order.
+pub fn Machine.flush(edit self, file: FileId) -> ignorable List<Run> {
+  @flush_pages(file, PageRange { first: 0, end: Int.max_value() })
+}
+
+// Like `flush`, for just the pages that a range of bytes touches.
+pub fn Machine.flush_range(edit self, file: FileId, offset: Int, size: Int) -> ignorable List<Run>
+    fails Refusal {
+  @flush_pages(file, @pages_touched(offset, size))
+}
+
+fn Machine.flush_pages(edit self, file: FileId, pages: PageRange) -> List<Run> {
+  edit target = @files.at(file.id)
+  var runs = List<Run>()
+  for run in target.write_back(edit @memory, pages) {
+    offset = run.first * @memory.page_size
+    last_offset = (run.end - 1) * @memory.page_size
+    end = last_offset + min(@memory.page_size, target.size - last_offset)
+    runs.push(Run { file, offset, size: end - offset })
+  }
+
+  runs
+}
+
+fn Machine.pages_touched(self, start: Int, size: Int) -> PageRange {
+  end = range_end(start, size)
+  first = @memory.page_of(start)
+  PageRange { first, end: if size == 0 { first } else { @memory.pages_for(end) } }
+}
+
+// How many pages of memory are in use. A hole in a file takes none, and a dirty page takes a second
+// one for the bytes that the disk still has.
 pub fn Machine.frames_in_use(self) -> Int { @memory.used_count() }
 
 fn range_end(start: Int, size: Int) -> Int {

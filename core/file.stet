@@ -1,4 +1,7 @@
-// One file's pages.
+// One file's pages, in memory and on its simulated disk.
+//
+// A clean page is the same in both places, so it's only kept once. The disk gets a frame of its own
+// when the page is first dirtied, and writing the page back just gives that frame up.
 
 import ./frames { Frame, Frames, zero_frame }
 import ./page_map { Page, PageMap }
@@ -6,35 +9,69 @@ import ./page_map { Page, PageMap }
 // A count of bytes, or a position in a file or an address space.
 pub type Offset = Int where it >= 0
 
+// The pages first..end.
+pub data PageRange { first: Page, end: Page }
+
 // Every byte of a frame that's past `size` is zero, so growing a file has nothing to clear.
 pub type File {
   pub readonly size: Offset = 0,
   cache: PageMap<Frame> = PageMap.new(),  // A page that isn't here is a hole.
+  dirty: PageMap<Frame> = PageMap.new(),  // What the disk still holds for each dirty page.
 }
 
 pub fn File.new() -> File { File {} }
 
 pub fn File.frame(self, page: Page) -> Frame { @cache.get(page) else zero_frame }
 
-// Returns the page's frame, ready to be written.
+pub fn File.disk_frame(self, page: Page) -> Frame { @dirty.get(page) else @frame(page) }
+
+// Marks a page as dirty, and returns its frame, ready to be written.
 pub fn File.prepare_write(edit self, edit frames: Frames, page: Page) -> Frame {
-  if @cache.get(page) is some(frame) { return frame }
+  if @cache.get(page) is some(frame) {
+    if @dirty.get(page) is none { @dirty.put(page, frames.duplicate(frame)) }
+    return frame
+  }
 
   frame = frames.duplicate(zero_frame)
   @cache.put(page, frame)
+  @dirty.put(page, zero_frame)
   frame
+}
+
+// Writes back the dirty pages among `pages`, and returns them as ascending runs.
+pub fn File.write_back(edit self, edit frames: Frames, pages: PageRange) -> List<PageRange> {
+  var runs = List<PageRange>()
+  @dirty.drain(pages.first, pages.end, (page, outdated) => {
+    frames.release(outdated)
+    add_to_runs(edit runs, page)
+  })
+
+  runs
+}
+
+fn add_to_runs(edit runs: List<PageRange>, page: Page) {
+  if edit runs.last() is some(run) and run.end == page {
+    run.end += 1
+  } else {
+    runs.push(PageRange { first: page, end: page + 1 })
+  }
 }
 
 pub fn File.grow_to(edit self, size: Offset) { @size = max(@size, size) }
 
+// Cuts the disk's pages too, or their old bytes would come back when the file grew.
 pub fn File.shrink_to(edit self, edit frames: Frames, size: Offset) {
   require size <= @size
 
-  @cache.drain(frames.pages_for(size), frames.pages_for(@size), (_, frame) => frames.release(frame))
+  cut_pages(edit @cache, edit frames, size)
+  cut_pages(edit @dirty, edit frames, size)
+  @size = size
+}
+
+fn cut_pages(edit pages: PageMap<Frame>, edit frames: Frames, size: Offset) {
+  pages.drain(frames.pages_for(size), Int.max_value(), (_, frame) => frames.release(frame))
   within = frames.within_page(size)
-  if within != 0 and @cache.get(frames.page_of(size)) is some(frame) {
+  if within != 0 and pages.get(frames.page_of(size)) is some(frame) {
     frames.zero_from(frame, within)
   }
-
-  @size = size
 }

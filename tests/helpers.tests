@@ -1,10 +1,11 @@
-import filemap { FileId, Machine }
+import filemap { FileId, Machine, Run }
 
-// A machine with pages of four bytes, and a file that holds `contents`.
+// A machine with pages of four bytes, and a clean file that holds `contents`.
 pub fn machine_with(contents: Str) -> (Machine, FileId) {
   var machine = Machine.new(4)
   file = machine.create_file()
   machine.write(file, 0, contents)
+  machine.flush(file)
   (machine, file)
 }
 
@@ -14,3 +15,10 @@ pub fn shown(bytes: [u8]) -> Text { bytes.replace([0], ".").utf8_lossy() }
 pub fn contents(machine: Machine, file: FileId) -> Text {
   shown(machine.read(file, 0, Int.max_value()))
 }
+
+pub fn on_disk(machine: Machine, file: FileId) -> Text {
+  shown(machine.read_disk(file, 0, Int.max_value()))
+}
+
+// Each run's offset and size.
+pub fn spans(runs: [Run]) -> List<(Int, Int)> { runs.map(run => (run.offset, run.size)) }

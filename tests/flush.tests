@@ -1,0 +1,44 @@
+import filemap { Machine }
+import ./helpers { contents, machine_with, on_disk, spans }
+
+test "neighboring dirty pages are written as one run, and the last run stops at the end" {
+  var (machine, file) = machine_with("aaaabbbbccccddddee")
+  for offset in [17, 5, 0, 12] { machine.write(file, offset, "X") }
+  expect on_disk(machine, file) == "aaaabbbbccccddddee"
+  expect spans(machine.flush(file)) == [(0, 8), (12, 6)]
+  expect on_disk(machine, file) == "XaaabXbbccccXdddeX"
+  expect machine.flush(file).is_empty()
+  expect machine.frames_in_use() == 5
+}
+
+test "a run can be longer than a leaf of the page table" {
+  var (machine, file) = machine_with("")
+  machine.write(file, 100, "x".repeat(1000))
+  expect spans(machine.flush(file)) == [(100, 1000)]
+}
+
+test "flushing a range writes the whole pages that it touches, and leaves the rest dirty" {
+  var (machine, file) = machine_with("aaaabbbbccccdddd")
+  machine.write(file, 0, "AAAABBBBCCCCDDDD")
+  expect machine.flush_range(file, 5, 0).is_empty()
+  expect machine.flush_range(file, -1, 4) fails :out_of_range
+  expect spans(machine.flush_range(file, 7, 2)) == [(4, 8)]
+  expect on_disk(machine, file) == "aaaaBBBBCCCCdddd"
+  expect spans(machine.flush(file)) == [(0, 4), (12, 4)]
+}
+
+test "what's cut off doesn't come back from the disk, and isn't written" {
+  var (machine, file) = machine_with("aaaabbbbcccc")
+  machine.write(file, 4, "BBBBCCCC")
+  machine.truncate(file, 6)
+  machine.truncate(file, 12)
+  expect contents(machine, file) == "aaaaBB......" and on_disk(machine, file) == "aaaabb......"
+  expect spans(machine.flush(file)) == [(4, 4)]
+}
+
+test "the last page of the longest file can be flushed" {
+  var machine = Machine.new()
+  file = machine.create_file()
+  machine.write(file, Int.max_value() - 1, "z")
+  expect spans(machine.flush(file)) == [(Int.max_value() - 4095, 4095)]
+}
