@@ -2,9 +2,14 @@
 
 pub module
 
+part mappings
+
 import idmap { Id, IdMap }
-import ./core/file { File, PageRange }
+import ./core/file { File, PageRange, View }
 import ./core/frames { Frames, each_piece }
+import ./core/intervals { Interval }
+import ./core/region { Region }
+import ./core/space { LinkedRegion, Space }
 
 // A power of two, up to 1 GiB.
 pub type PageSize = frames.PageSize
@@ -12,11 +17,17 @@ pub type PageSize = frames.PageSize
 // An id belongs to the Machine that made it.
 pub type FileId { id: Id<File> }
 
+pub type SpaceId { id: Id<Space> }
+
 FileId is Equal
+SpaceId is Equal
 
 // Why a call was refused. A call that's refused changes nothing.
 pub table Refusal | message: Str {
   out_of_range    | "a position or a size is negative, or the range ends past the largest Int"
+  misaligned      | "an address or an offset isn't a multiple of the page size"
+  empty           | "a mapping needs at least one byte"
+  overlap         | "some of those addresses are already mapped"
 }
 
 Refusal is Shown {
@@ -28,10 +39,15 @@ Refusal is Shown {
 pub data Run { file: FileId, offset: Int, size: Int }
 
 // All the files and memory of one simulated computer. A copy of it is an independent snapshot.
-pub type Machine { memory: Frames, files: IdMap<File> }
+pub type Machine {
+  memory: Frames,
+  files: IdMap<File> = IdMap.new(),
+  spaces: IdMap<Space> = IdMap.new(),
+  next_link: Int = 0,
+}
 
 pub fn Machine.new(page_size: PageSize = 4096) -> Machine {
-  Machine { memory: Frames.new(page_size), files: IdMap.new() }
+  Machine { memory: Frames.new(page_size) }
 }
 
 pub fn Machine.page_size(self) -> PageSize { @memory.page_size }

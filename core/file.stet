@@ -3,8 +3,12 @@
 // A clean page is the same in both places, so it's only kept once. The disk gets a frame of its own
 // when the page is first dirtied, and writing the page back just gives that frame up.
 
+import idmap { Id }
 import ./frames { Frame, Frames, zero_frame }
+import ./intervals { IntervalTree }
 import ./page_map { Page, PageMap }
+import ./region { Region }
+import ./space { Space }
 
 // A count of bytes, or a position in a file or an address space.
 pub type Offset = Int where it >= 0
@@ -12,11 +16,15 @@ pub type Offset = Int where it >= 0
 // The pages first..end.
 pub data PageRange { first: Page, end: Page }
 
+// One of the places where a file is mapped.
+pub data View { space: Id<Space>, region: Region }
+
 // Every byte of a frame that's past `size` is zero, so growing a file has nothing to clear.
 pub type File {
   pub readonly size: Offset = 0,
   cache: PageMap<Frame> = PageMap.new(),  // A page that isn't here is a hole.
   dirty: PageMap<Frame> = PageMap.new(),  // What the disk still holds for each dirty page.
+  pub views: IntervalTree<View> = IntervalTree.new(),  // By the pages of the file that each shows.
 }
 
 pub fn File.new() -> File { File {} }

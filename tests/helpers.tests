@@ -1,4 +1,4 @@
-import filemap { FileId, Machine, Run }
+import filemap { FileId, Machine, Mapping, Run, Sharing, SpaceId }
 
 // A machine with pages of four bytes, and a clean file that holds `contents`.
 pub fn machine_with(contents: Str) -> (Machine, FileId) {
@@ -7,6 +7,13 @@ pub fn machine_with(contents: Str) -> (Machine, FileId) {
   machine.write(file, 0, contents)
   machine.flush(file)
   (machine, file)
+}
+
+// Makes an address space that has the file's first four pages at address 100.
+pub fn space_with(edit machine: Machine, file: FileId, sharing: Sharing) -> SpaceId {
+  space = machine.create_space()
+  machine.map(Mapping { space, address: 100, size: 16, file, sharing })
+  space
 }
 
 // Shows each zero as a dot.

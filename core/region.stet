@@ -1,0 +1,32 @@
+// A run of a file's pages, and where an address space has them.
+
+import idmap { Id }
+import ./file { File, PageRange }
+import ./page_map { Page }
+
+pub type Sharing = shared | private
+
+// The address space's pages first..end show the file's pages from `file_first` on.
+pub data Region {
+  first: Page,
+  end: Page,
+  file: Id<File>,
+  file_first: Page,
+  sharing: Sharing,
+  is_writable: Bool,
+} where first < end
+
+// The file's page that's shown at one of the region's.
+pub fn Region.file_page(self, page: Page) -> Page { @file_first + (page - @first) }
+
+// The file's pages that the region shows.
+pub fn Region.file_pages(self) -> PageRange {
+  PageRange { first: @file_first, end: @file_page(@end) }
+}
+
+// The part of the region that's within first..end, if any is.
+pub fn Region.part_in(self, first: Page, end: Page) -> Region? {
+  (from, to) = (max(@first, first), min(@end, end))
+  if from >= to { return none }
+  Region { ..self, first: from, end: to, file_first: @file_page(from) }
+}

@@ -1,0 +1,36 @@
+// One address space's regions.
+
+import sorted { SortedMap }
+import ./file { PageRange }
+import ./page_map { Page }
+import ./region { Region }
+
+// `link` is the id of the region's interval in its file's tree.
+pub data LinkedRegion { region: Region, link: Int }
+
+// Regions never overlap, and each is stored under its first page.
+pub type Space { regions: SortedMap<Page, LinkedRegion> }
+
+pub fn Space.new() -> Space { Space { regions: SortedMap.new() } }
+
+// The last region that has a page among `pages`.
+pub fn Space.last_region_in(self, pages: PageRange) -> LinkedRegion? {
+  if pages.first >= pages.end { return none }
+
+  nearest = try @last_region_from(pages.end - 1)
+  if nearest.region.end > pages.first { nearest } else { none }
+}
+
+// The last region that starts at or before a page.
+fn Space.last_region_from(self, page: Page) -> LinkedRegion? {
+  for entry in @regions.iter().at_most(page).descending() { return entry.value }
+  none
+}
+
+pub fn Space.all_regions(self) -> List<Region> { @regions.iter().map((_, linked) => linked.region) }
+
+pub fn Space.add_region(edit self, linked: LinkedRegion) {
+  _ = @regions.put(linked.region.first, linked)
+}
+
+pub fn Space.remove_region(edit self, first: Page) { _ = @regions.remove(first) }

@@ -1,0 +1,102 @@
+// Address spaces, and mapping files into them.
+
+part of filemap
+
+// A store to a `:shared` mapping changes the file. A store to a `:private` one gives that mapping
+// its own copy of the page. Until then it sees the file's changes to that page.
+pub type Sharing = region.Sharing
+
+// `size` bytes of a file from `offset`, shown at `address`. The address and the offset have to be
+// multiples of the page size, and the size is rounded up to one. It may go past the file's end.
+pub data Mapping {
+  space: SpaceId,
+  address: Int,
+  size: Int,
+  file: FileId,
+  offset: Int = 0,
+  sharing: Sharing,
+  is_writable: Bool = true,
+}
+
+// Creates an address space with nothing mapped.
+pub fn Machine.create_space(edit self) -> SpaceId { SpaceId { id: @spaces.add(Space.new()) } }
+
+// Adds a mapping. To replace one that's in the way, as MAP_FIXED does, unmap the range first.
+pub fn Machine.map(edit self, mapping: Mapping) fails Refusal {
+  pages = @whole_pages(mapping.address, mapping.size)
+  file_pages = @whole_pages(mapping.offset, mapping.size)
+  if mapping.size == 0 { fail :empty }
+  if @spaces.at(mapping.space.id).last_region_in(pages) is not none { fail :overlap }
+
+  @link(mapping.space, Region {
+    first: pages.first,
+    end: pages.end,
+    file: mapping.file.id,
+    file_first: file_pages.first,
+    sharing: mapping.sharing,
+    is_writable: mapping.is_writable,
+  })
+}
+
+// Unmaps the pages of a range, as munmap does. That can trim or split mappings, and the range may
+// have gaps.
+pub fn Machine.unmap(edit self, space: SpaceId, address: Int, size: Int) fails Refusal {
+  @unmap_pages(space, @whole_pages(address, size))
+}
+
+// A space's mappings, in order of address.
+pub fn Machine.mappings_in(self, space: SpaceId) -> List<Mapping> {
+  @spaces.at(space.id).all_regions().map(each => @describe(space, each))
+}
+
+// The mappings, in any space, that show some of a range of a file, in order of offset.
+pub fn Machine.mappings_of(self, file: FileId, offset: Int, size: Int) -> List<Mapping>
+    fails Refusal {
+  pages = @pages_touched(offset, size)
+  found = @files.at(file.id).views.overlapping(pages.first, pages.end)
+  found.map(each => @describe(SpaceId { id: each.value.space }, each.value.region))
+}
+
+fn Machine.describe(self, space: SpaceId, described: Region) -> Mapping {
+  Mapping {
+    space,
+    address: described.first * @page_size(),
+    size: (described.end - described.first) * @page_size(),
+    file: FileId { id: described.file },
+    offset: described.file_first * @page_size(),
+    sharing: described.sharing,
+    is_writable: described.is_writable,
+  }
+}
+
+// The pages of a range that has to start at a page boundary, and whose rounded end has to be an
+// Int.
+fn Machine.whole_pages(self, start: Int, size: Int) -> PageRange {
+  pages = @pages_touched(start, size)
+  if @memory.within_page(start) != 0 { fail Refusal.misaligned }
+  if pages.end > @memory.page_of(Int.max_value()) { fail Refusal.out_of_range }
+  pages
+}
+
+fn Machine.unmap_pages(edit self, space: SpaceId, pages: PageRange) {
+  while @spaces.at(space.id).last_region_in(pages) is some(linked) {
+    @unlink(space, linked)
+    if linked.region.part_in(0, pages.first) is some(below) { @link(space, below) }
+    if linked.region.part_in(pages.end, Int.max_value()) is some(above) { @link(space, above) }
+  }
+}
+
+// A region is both in its space and in its file's tree. Only `link` and `unlink` change either.
+fn Machine.link(edit self, space: SpaceId, linked: Region) {
+  shown = linked.file_pages()
+  view = View { space: space.id, region: linked }
+  @files.at(linked.file).views
+    .add(Interval { first: shown.first, end: shown.end, id: @next_link, value: view })
+  @spaces.at(space.id).add_region(LinkedRegion { region: linked, link: @next_link })
+  @next_link += 1
+}
+
+fn Machine.unlink(edit self, space: SpaceId, linked: LinkedRegion) {
+  @files.at(linked.region.file).views.remove(linked.region.file_first, linked.link)
+  @spaces.at(space.id).remove_region(linked.region.first)
+}
