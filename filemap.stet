@@ -2,14 +2,15 @@
 
 pub module
 
-part mappings
+part access, entries, mappings
 
 import idmap { Id, IdMap }
 import ./core/file { File, PageRange, View }
-import ./core/frames { Frames, each_piece }
+import ./core/frames { Frame, Frames, each_piece, zero_frame }
 import ./core/intervals { Interval }
+import ./core/page_map { Page }
 import ./core/region { Region }
-import ./core/space { LinkedRegion, Space }
+import ./core/space { Entry, LinkedRegion, Space }
 
 // A power of two, up to 1 GiB.
 pub type PageSize = frames.PageSize
@@ -38,12 +39,19 @@ Refusal is Shown {
 // one or at the end of the file.
 pub data Run { file: FileId, offset: Int, size: Int }
 
+// What has happened to page table entries so far, for a simulator that charges for it.
+pub data Counts {
+  filled: Int = 0,   // Page faults that were served.
+  dropped: Int = 0,  // Entries removed by an unmap, by shortening a file or by filling a hole.
+}
+
 // All the files and memory of one simulated computer. A copy of it is an independent snapshot.
 pub type Machine {
   memory: Frames,
   files: IdMap<File> = IdMap.new(),
   spaces: IdMap<Space> = IdMap.new(),
   next_link: Int = 0,
+  pub readonly counts: Counts = Counts {},
 }
 
 pub fn Machine.new(page_size: PageSize = 4096) -> Machine {
@@ -95,12 +103,11 @@ fn Machine.readable_count(self, file: FileId, offset: Int, count: Int) -> Int {
 // Writes bytes, and extends the file if they go past its end. Any gap reads as zeros.
 pub fn Machine.write(edit self, file: FileId, offset: Int, bytes: [u8]) fails Refusal {
   end = range_end(offset, bytes.size)
-  edit target = @files.at(file.id)
   if bytes.is_empty() { return }
 
-  target.grow_to(end)
+  @files.at(file.id).grow_to(end)
   each_piece(@memory.page_size, offset, bytes.size, (page, within, from, to) => {
-    frame = target.prepare_write(edit @memory, page)
+    frame = @dirty_frame(file.id, page)
     @memory.write(frame, within, bytes[from..to])
   })
 }
@@ -109,9 +116,10 @@ pub fn Machine.write(edit self, file: FileId, offset: Int, bytes: [u8]) fails Re
 pub fn Machine.truncate(edit self, file: FileId, size: Int) fails Refusal {
   if size < 0 { fail :out_of_range }
 
-  edit target = @files.at(file.id)
-  if size >= target.size { return target.grow_to(size) }
-  target.shrink_to(edit @memory, size)
+  if size >= @file_size(file) { return @files.at(file.id).grow_to(size) }
+
+  @cut_entries(file.id, size)
+  @files.at(file.id).shrink_to(edit @memory, size)
 }
 
 // Writes all of a file's dirty pages to the disk, as fsync does, and returns the runs in order.

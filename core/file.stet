@@ -22,7 +22,8 @@ pub data View { space: Id<Space>, region: Region }
 // Every byte of a frame that's past `size` is zero, so growing a file has nothing to clear.
 pub type File {
   pub readonly size: Offset = 0,
-  cache: PageMap<Frame> = PageMap.new(),  // A page that isn't here is a hole.
+  // A hole is absent, or `zero_frame` once it's been mapped.
+  cache: PageMap<Frame> = PageMap.new(),
   dirty: PageMap<Frame> = PageMap.new(),  // What the disk still holds for each dirty page.
   pub views: IntervalTree<View> = IntervalTree.new(),  // By the pages of the file that each shows.
 }
@@ -31,11 +32,21 @@ pub fn File.new() -> File { File {} }
 
 pub fn File.frame(self, page: Page) -> Frame { @cache.get(page) else zero_frame }
 
+// Like `frame`, but remembers that a page table may refer to a hole.
+pub fn File.frame_to_map(edit self, page: Page) -> Frame {
+  if @cache.get(page) is some(frame) { return frame }
+
+  @cache.put(page, zero_frame)
+  zero_frame
+}
+
+pub fn File.is_mapped_hole(self, page: Page) -> Bool { @cache.get(page) == zero_frame }
+
 pub fn File.disk_frame(self, page: Page) -> Frame { @dirty.get(page) else @frame(page) }
 
 // Marks a page as dirty, and returns its frame, ready to be written.
 pub fn File.prepare_write(edit self, edit frames: Frames, page: Page) -> Frame {
-  if @cache.get(page) is some(frame) {
+  if @cache.get(page) is some(frame) and frame != zero_frame {
     if @dirty.get(page) is none { @dirty.put(page, frames.duplicate(frame)) }
     return frame
   }

@@ -30,3 +30,17 @@ pub fn Region.part_in(self, first: Page, end: Page) -> Region? {
   if from >= to { return none }
   Region { ..self, first: from, end: to, file_first: @file_page(from) }
 }
+
+// The region's pages that are among `pages`.
+pub fn Region.overlap(self, pages: PageRange) -> PageRange {
+  PageRange { first: max(@first, pages.first), end: min(@end, pages.end) }
+}
+
+// The region's pages that show any of `file_pages`.
+pub fn Region.pages_showing(self, file_pages: PageRange) -> PageRange {
+  count = @end - @first
+  PageRange {
+    first: @first + (file_pages.first - @file_first).clamp(0, count),
+    end: @first + (file_pages.end - @file_first).clamp(0, count),
+  }
+}

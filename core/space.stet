@@ -1,17 +1,27 @@
-// One address space's regions.
+// One address space's regions and page table.
 
 import sorted { SortedMap }
 import ./file { PageRange }
-import ./page_map { Page }
+import ./frames { Frame }
+import ./page_map { Page, PageMap }
 import ./region { Region }
 
 // `link` is the id of the region's interval in its file's tree.
 pub data LinkedRegion { region: Region, link: Int }
 
-// Regions never overlap, and each is stored under its first page.
-pub type Space { regions: SortedMap<Page, LinkedRegion> }
+// What a page table has for a page that has been touched.
+pub data Entry { frame: Frame }
 
-pub fn Space.new() -> Space { Space { regions: SortedMap.new() } }
+// Regions never overlap, and each is stored under its first page. A page only has an entry while
+// it's in a region and within that region's file, so an access that finds one needs no other test.
+pub type Space { regions: SortedMap<Page, LinkedRegion>, pub entries: PageMap<Entry> }
+
+pub fn Space.new() -> Space { Space { regions: SortedMap.new(), entries: PageMap.new() } }
+
+pub fn Space.region_at(self, page: Page) -> Region? {
+  nearest = (try @last_region_from(page)).region
+  if page < nearest.end { nearest } else { none }
+}
 
 // The last region that has a page among `pages`.
 pub fn Space.last_region_in(self, pages: PageRange) -> LinkedRegion? {

@@ -23,6 +23,11 @@ pub fn contents(machine: Machine, file: FileId) -> Text {
   shown(machine.read(file, 0, Int.max_value()))
 }
 
+// What a space sees at an address.
+pub fn seen(edit machine: Machine, space: SpaceId, address: Int, size: Int) -> Text {
+  shown(machine.load(space, address, size))
+}
+
 pub fn on_disk(machine: Machine, file: FileId) -> Text {
   shown(machine.read_disk(file, 0, Int.max_value()))
 }

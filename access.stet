@@ -1,0 +1,63 @@
+// Loading through an address space.
+
+part of filemap
+
+pub table FaultKind | message: Str {
+  unmapped          | "nothing is mapped there"                        // SIGSEGV
+  beyond_end        | "its page is wholly beyond the end of the file"  // SIGBUS
+}
+
+// An access that couldn't be made, and the first address in it that couldn't be touched. No part of
+// the access has happened.
+pub data Fault { address: Int, kind: FaultKind }
+
+Fault is Shown {
+  fn text(self) -> Text { "fault at address {@address}: {@kind.message}" }
+}
+
+// Returns the bytes at an address. They may cross pages and mappings.
+pub fn Machine.load(edit self, space: SpaceId, address: Int, size: Size) -> List<u8> fails Fault {
+  // A wild size has to fault before memory is allocated for it.
+  if size > @page_size() { @check_access(space, address, size) }
+
+  var bytes = List.filled(size, u8(0))
+  @load_into(space, address, edit bytes)
+  bytes
+}
+
+// Like `load`, but fills `buffer`, and so allocates nothing once the page has been touched.
+pub inline fn Machine.load_into(edit self, space: SpaceId, address: Int, edit buffer: [u8])
+    fails Fault {
+  within = @memory.within_page(address)
+  if @entry(space, @memory.page_of(address)) is some(entry)
+      and within + buffer.size <= @page_size() {
+    @memory.read(entry.frame, within, edit buffer)
+  } else {
+    @load_pages(space, address, edit buffer)
+  }
+}
+
+fn Machine.load_pages(edit self, space: SpaceId, address: Int, edit buffer: [u8]) {
+  if buffer.is_empty() { return }
+
+  @check_access(space, address, buffer.size)
+  each_piece(@page_size(), address, buffer.size, (page, within, from, to) => {
+    entry = @entry(space, page) else { @fill_for_load(space, page) }
+    @memory.read(entry.frame, within, edit buffer[from..to])
+  })
+}
+
+// Fails with the first fault that an access would meet. It takes a step for each region.
+fn Machine.check_access(self, space: SpaceId, address: Int, size: Size) {
+  if address < 0 { fail Fault { address, kind: :unmapped } }
+
+  var at = address
+  while at - address < size {
+    page = @memory.page_of(at)
+    touched = @spaces.at(space.id).region_at(page) else fail Fault { address: at, kind: :unmapped }
+    in_file = PageRange { first: 0, end: @memory.pages_for(@files.at(touched.file).size) }
+    backed = touched.pages_showing(in_file)
+    if page >= backed.end { fail Fault { address: at, kind: :beyond_end } }
+    at = backed.end * @page_size()
+  }
+}

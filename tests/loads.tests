@@ -1,0 +1,55 @@
+import filemap { Fault, Mapping, Sharing }
+import ./helpers { machine_with, seen, shown, space_with }
+
+test "a mapping sees ordinary writes, even to a page that it saw as a hole" {
+  var (machine, file) = machine_with("abcd")
+  machine.truncate(file, 12)
+  space = space_with(edit machine, file, each(Sharing.all))
+  expect seen(edit machine, space, 100, 12) == "abcd........"
+  expect machine.frames_in_use() == 1
+  machine.write(file, 3, "XY")
+  expect seen(edit machine, space, 102, 4) == "cXY."
+  expect seen(edit machine, space, 108, 4) == "...."
+}
+
+test "the rest of the last page is zeros, and the next page faults until the file reaches it" {
+  var (machine, file) = machine_with("abcde")
+  space = space_with(edit machine, file, each(Sharing.all))
+  expect seen(edit machine, space, 104, 4) == "e..."
+  expect machine.load(space, 104, 5) fails Fault { address: 108, kind: :beyond_end }
+  expect machine.load(space, 109, 1) fails Fault { address: 109, kind: :beyond_end }
+  machine.write(file, 8, "z")
+  expect seen(edit machine, space, 104, 5) == "e...z"
+}
+
+test "pages that were loaded fault once they're cut off, and come back as zeros" {
+  var (machine, file) = machine_with("aaaabbbbcccc")
+  space = space_with(edit machine, file, each(Sharing.all))
+  _ = machine.load(space, 100, 12)
+  machine.truncate(file, 5)
+  expect machine.counts.dropped == 1
+  expect machine.load(space, 108, 1) fails Fault { address: 108, kind: :beyond_end }
+  machine.truncate(file, 12)
+  expect seen(edit machine, space, 100, 12) == "aaaab......."
+}
+
+test "a load can cross mappings, and one that faults leaves the buffer alone" {
+  var (machine, file) = machine_with("aaaabbbbccccdddd")
+  space = space_with(edit machine, file, :shared)
+  machine.map(Mapping { space, address: 96, size: 4, file, offset: 8, sharing: :private })
+  expect seen(edit machine, space, 98, 8) == "ccaaaabb"
+
+  machine.unmap(space, 100, 4)
+  var buffer = [u8('-'); 4]
+  expect machine.load_into(space, 98, edit buffer) fails Fault { address: 100, kind: :unmapped }
+  expect shown(buffer) == "----"
+}
+
+test "a wild address or size faults, unless nothing is touched" {
+  var (machine, file) = machine_with("aaaabbbbccccdddd")
+  space = space_with(edit machine, file, :shared)
+  address = each(Int.min_value(), -1, 0, 116, Int.max_value())
+  expect machine.load(space, address, each(1, 9)) fails Fault { address, kind: :unmapped }
+  expect machine.load(space, address, 0).is_empty()
+  expect machine.load(space, 100, 1 << 50) fails Fault { address: 116, kind: :unmapped }
+}
