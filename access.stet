@@ -1,9 +1,10 @@
-// Loading through an address space.
+// Loading and storing through an address space.
 
 part of filemap
 
 pub table FaultKind | message: Str {
   unmapped          | "nothing is mapped there"                        // SIGSEGV
+  read_only         | "the mapping isn't writable"                     // SIGSEGV
   beyond_end        | "its page is wholly beyond the end of the file"  // SIGBUS
 }
 
@@ -15,10 +16,12 @@ Fault is Shown {
   fn text(self) -> Text { "fault at address {@address}: {@kind.message}" }
 }
 
+type Access = load | store
+
 // Returns the bytes at an address. They may cross pages and mappings.
 pub fn Machine.load(edit self, space: SpaceId, address: Int, size: Size) -> List<u8> fails Fault {
   // A wild size has to fault before memory is allocated for it.
-  if size > @page_size() { @check_access(space, address, size) }
+  if size > @page_size() { @check_access(space, address, size, :load) }
 
   var bytes = List.filled(size, u8(0))
   @load_into(space, address, edit bytes)
@@ -40,21 +43,59 @@ pub inline fn Machine.load_into(edit self, space: SpaceId, address: Int, edit bu
 fn Machine.load_pages(edit self, space: SpaceId, address: Int, edit buffer: [u8]) {
   if buffer.is_empty() { return }
 
-  @check_access(space, address, buffer.size)
+  @check_access(space, address, buffer.size, :load)
   each_piece(@page_size(), address, buffer.size, (page, within, from, to) => {
     entry = @entry(space, page) else { @fill_for_load(space, page) }
     @memory.read(entry.frame, within, edit buffer[from..to])
   })
 }
 
+// Stores bytes at an address. They may cross pages and mappings. A store never changes a file's
+// size: in a shared mapping, bytes that are past the end but within the last page are dropped.
+pub inline fn Machine.store(edit self, space: SpaceId, address: Int, bytes: [u8]) fails Fault {
+  if bytes.is_empty() { return }
+
+  if not @store_directly(space, @memory.page_of(address), @memory.within_page(address), bytes) {
+    @store_pages(space, address, bytes)
+  }
+}
+
+// Returns false, having stored nothing, unless the page's entry allows the whole store.
+inline fn Machine.store_directly(
+  edit self,
+  space: SpaceId,
+  page: Int,
+  within: Int,
+  bytes: [u8],
+) -> Bool {
+  entry = @entry(space, page) else return false
+  if within + bytes.size > entry.storable { return false }
+
+  @memory.write(entry.frame, within, bytes)
+  true
+}
+
+fn Machine.store_pages(edit self, space: SpaceId, address: Int, bytes: [u8]) {
+  @check_access(space, address, bytes.size, :store)
+  each_piece(@page_size(), address, bytes.size, (page, within, from, to) => {
+    piece = bytes[from..to]
+    if not @store_directly(space, page, within, piece)
+        and @fill_for_store(space, page, within) is some(entry) {
+      @memory.write(entry.frame, within, piece.first_items(Int(entry.storable) - within))
+    }
+  })
+}
+
 // Fails with the first fault that an access would meet. It takes a step for each region.
-fn Machine.check_access(self, space: SpaceId, address: Int, size: Size) {
+fn Machine.check_access(self, space: SpaceId, address: Int, size: Size, access: Access) {
   if address < 0 { fail Fault { address, kind: :unmapped } }
 
   var at = address
   while at - address < size {
     page = @memory.page_of(at)
     touched = @spaces.at(space.id).region_at(page) else fail Fault { address: at, kind: :unmapped }
+    if access == :store and not touched.is_writable { fail Fault { address: at, kind: :read_only } }
+
     in_file = PageRange { first: 0, end: @memory.pages_for(@files.at(touched.file).size) }
     backed = touched.pages_showing(in_file)
     if page >= backed.end { fail Fault { address: at, kind: :beyond_end } }

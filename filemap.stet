@@ -41,8 +41,10 @@ pub data Run { file: FileId, offset: Int, size: Int }
 
 // What has happened to page table entries so far, for a simulator that charges for it.
 pub data Counts {
-  filled: Int = 0,   // Page faults that were served.
-  dropped: Int = 0,  // Entries removed by an unmap, by shortening a file or by filling a hole.
+  filled: Int = 0,     // Page faults that were served.
+  copied: Int = 0,     // Those of them that made a private copy.
+  protected: Int = 0,  // Shared entries that a flush made read-only, to notice the next store.
+  dropped: Int = 0,    // Entries removed by an unmap, by shortening a file or by filling a hole.
 }
 
 // All the files and memory of one simulated computer. A copy of it is an independent snapshot.
@@ -134,12 +136,13 @@ pub fn Machine.flush_range(edit self, file: FileId, offset: Int, size: Int) -> i
 }
 
 fn Machine.flush_pages(edit self, file: FileId, pages: PageRange) -> List<Run> {
-  edit target = @files.at(file.id)
+  written = @files.at(file.id).write_back(edit @memory, pages)
   var runs = List<Run>()
-  for run in target.write_back(edit @memory, pages) {
+  for run in written {
+    @protect_entries(file.id, run)
     offset = run.first * @memory.page_size
     last_offset = (run.end - 1) * @memory.page_size
-    end = last_offset + min(@memory.page_size, target.size - last_offset)
+    end = last_offset + min(@memory.page_size, @file_size(file) - last_offset)
     runs.push(Run { file, offset, size: end - offset })
   }
 

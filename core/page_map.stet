@@ -64,6 +64,14 @@ pub fn PageMap.retain_in(edit self, first: Page, end: Page, keep: fn(Page, edit 
   }
 }
 
+// Lets `change` edit each value in first..end.
+pub fn PageMap.edit_in(edit self, first: Page, end: Page, change: fn(edit T)) {
+  @retain_in(first, end, (_, edit value) => {
+    change(edit value)
+    true
+  })
+}
+
 // Removes the values in first..end, and passes each to `visit` in ascending order.
 pub fn PageMap.drain(edit self, first: Page, end: Page, visit: fn(Page, T)) {
   @retain_in(first, end, (page, edit value) => {

@@ -9,8 +9,15 @@ import ./region { Region }
 // `link` is the id of the region's interval in its file's tree.
 pub data LinkedRegion { region: Region, link: Int }
 
-// What a page table has for a page that has been touched.
-pub data Entry { frame: Frame }
+// What a page table has for a page that has been touched. A store can go straight to the first
+// `storable` bytes of the frame. That's none of them unless the frame is a private copy or a dirty
+// page of a file, and it never includes a shared byte that's past the file's end.
+pub data Entry { frame: Frame, storable: u32 = 0 }
+
+// Whether an entry in this region has a frame of its own, and not one of the file's.
+pub fn Entry.is_private_copy(self, holder: Region) -> Bool {
+  holder.sharing == :private and @storable > 0
+}
 
 // Regions never overlap, and each is stored under its first page. A page only has an entry while
 // it's in a region and within that region's file, so an access that finds one needs no other test.
