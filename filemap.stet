@@ -5,7 +5,7 @@ pub module
 part access, entries, mappings
 
 import idmap { Id, IdMap }
-import ./core/file { File, PageRange, View }
+import ./core/file { File, PageRange, View, all_pages }
 import ./core/frames { Frame, Frames, each_piece, zero_frame }
 import ./core/intervals { Interval }
 import ./core/page_map { Page }
@@ -126,7 +126,7 @@ pub fn Machine.truncate(edit self, file: FileId, size: Int) fails Refusal {
 
 // Writes all of a file's dirty pages to the disk, as fsync does, and returns the runs in order.
 pub fn Machine.flush(edit self, file: FileId) -> ignorable List<Run> {
-  @flush_pages(file, PageRange { first: 0, end: Int.max_value() })
+  @flush_pages(file, all_pages)
 }
 
 // Like `flush`, for just the pages that a range of bytes touches.

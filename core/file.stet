@@ -16,6 +16,8 @@ pub type Offset = Int where it >= 0
 // The pages first..end.
 pub data PageRange { first: Page, end: Page }
 
+pub const all_pages = PageRange { first: 0, end: Int.max_value() }
+
 // One of the places where a file is mapped.
 pub data View { space: Id<Space>, region: Region }
 

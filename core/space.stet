@@ -44,7 +44,12 @@ fn Space.last_region_from(self, page: Page) -> LinkedRegion? {
   none
 }
 
-pub fn Space.all_regions(self) -> List<Region> { @regions.iter().map((_, linked) => linked.region) }
+// The parts of regions that are among `pages`, in order.
+pub fn Space.parts_in(self, pages: PageRange) -> List<Region> {
+  from = @region_at(pages.first)?.first else pages.first
+  nearby = @regions.iter().at_least(from).less_than(pages.end)
+  nearby.filter_map((_, linked) => linked.region.part_in(pages.first, pages.end))
+}
 
 pub fn Space.add_region(edit self, linked: LinkedRegion) {
   _ = @regions.put(linked.region.first, linked)

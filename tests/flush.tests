@@ -1,5 +1,5 @@
-import filemap { Machine }
-import ./helpers { contents, machine_with, on_disk, spans }
+import filemap { Machine, Mapping, Run }
+import ./helpers { contents, machine_with, on_disk, space_with, spans }
 
 test "neighboring dirty pages are written as one run, and the last run stops at the end" {
   var (machine, file) = machine_with("aaaabbbbccccddddee")
@@ -41,4 +41,26 @@ test "the last page of the longest file can be flushed" {
   file = machine.create_file()
   machine.write(file, Int.max_value() - 1, "z")
   expect spans(machine.flush(file)) == [(Int.max_value() - 4095, 4095)]
+}
+
+test "syncing addresses flushes what they show through shared mappings, whoever dirtied it" {
+  var (machine, file) = machine_with("")
+  machine.write(file, 0, "aaaabbbbccccdddd")
+  private = space_with(edit machine, file, :private)
+  expect machine.sync(private, 100, 16).is_empty()
+  space = space_with(edit machine, file, :shared)
+  expect spans(machine.sync(space, 105, 4)) == [(4, 8)]
+  expect on_disk(machine, file) == "....bbbbcccc...."
+}
+
+test "a sync joins runs across mappings that meet in the file, and keeps files apart" {
+  var (machine, file) = machine_with("")
+  other = machine.create_file()
+  for each_file in [file, other] { machine.write(each_file, 0, "aaaabbbbcccc") }
+  space = machine.create_space()
+  machine.map(Mapping { space, address: 0, size: 4, file, offset: 4, sharing: :shared })
+  machine.map(Mapping { space, address: 8, size: 4, file: other, offset: 8, sharing: :shared })
+  machine.map(Mapping { space, address: 12, size: 4, file, sharing: :shared })
+  expect machine.sync(space, 0, 99)
+    == [Run { file, offset: 0, size: 8 }, Run { file: other, offset: 8, size: 4 }]
 }
