@@ -15,7 +15,8 @@ import ./core/space { Entry, LinkedRegion, Space }
 // A power of two, up to 1 GiB.
 pub type PageSize = frames.PageSize
 
-// An id belongs to the Machine that made it.
+// An id belongs to the Machine that made it, and is never reused. It's the simulator's own mistake
+// to pass the id of something that's gone, so that panics. `has_file` and `has_space` test for it.
 pub type FileId { id: Id<File> }
 
 pub type SpaceId { id: Id<Space> }
@@ -64,6 +65,22 @@ pub fn Machine.page_size(self) -> PageSize { @memory.page_size }
 
 // Creates an empty file.
 pub fn Machine.create_file(edit self) -> FileId { FileId { id: @files.add(File.new()) } }
+
+pub fn Machine.has_file(self, file: FileId) -> Bool { @files.has(file.id) }
+
+// Deletes a file, as unlink does: while it's mapped anywhere, the file and its id go on working.
+pub fn Machine.remove_file(edit self, file: FileId) {
+  @files.at(file.id).is_removed = true
+  @free_if_unused(file.id)
+}
+
+fn Machine.free_if_unused(edit self, file: Id<File>) {
+  edit target = @files.at(file)
+  if not target.is_removed or not target.views.is_empty() { return }
+
+  target.shrink_to(edit @memory, 0)
+  _ = @files.remove(file)
+}
 
 pub fn Machine.file_size(self, file: FileId) -> Int { @files.at(file.id).size }
 

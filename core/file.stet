@@ -28,6 +28,7 @@ pub type File {
   cache: PageMap<Frame> = PageMap.new(),
   dirty: PageMap<Frame> = PageMap.new(),  // What the disk still holds for each dirty page.
   pub views: IntervalTree<View> = IntervalTree.new(),  // By the pages of the file that each shows.
+  pub is_removed: Bool = false,
 }
 
 pub fn File.new() -> File { File {} }
