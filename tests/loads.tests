@@ -1,4 +1,4 @@
-import filemap { Fault, Mapping, Sharing }
+import filemap { Fault, Mapping, Refusal, Sharing }
 import ./helpers { machine_with, seen, shown, space_with }
 
 test "a mapping sees ordinary writes, even to a page that it saw as a hole" {
@@ -52,4 +52,9 @@ test "a wild address or size faults, unless nothing is touched" {
   expect machine.load(space, address, each(1, 9)) fails Fault { address, kind: :unmapped }
   expect machine.load(space, address, 0).is_empty()
   expect machine.load(space, 100, 1 << 50) fails Fault { address: 116, kind: :unmapped }
+}
+
+test "failures say what went wrong" {
+  expect "{Fault { address: 8, kind: :unmapped }}" == "fault at address 8: nothing is mapped there"
+  expect "{Refusal.empty}" == "a mapping needs at least one byte"
 }

@@ -1,0 +1,164 @@
+// Takes random steps in both the package and its plain version, and compares all that can be seen.
+
+import filemap { Fault, FileId, Machine, Mapping, SpaceId }
+import random { Rng }
+import ./helpers { spans }
+import ./plain { PlainFile, PlainMachine, Slot }
+
+// The world is small, so that the steps collide. Its addresses straddle two leaves of a page table.
+const file_pages = 6
+const first_page = 60
+const space_pages = 8
+
+type World { machine: Machine, files: List<FileId>, spaces: List<SpaceId>, plain: PlainMachine }
+type Step = write | truncate | flush | sync | map | unmap | load | store | replace_space
+
+// Accesses are the most common, so that page tables have entries when the other steps come.
+const steps: List<Step> =
+  Step.all.list() + [:map, :map, :write, :load, :load, :store, :store, :store, :store]
+
+fn World.new(page_size: Int) -> World {
+  var machine = Machine.new(page_size)
+  files = List.filled_by(2, _ => machine.create_file())
+  spaces = List.filled_by(2, _ => machine.create_space())
+  World {
+    machine,
+    files,
+    spaces,
+    plain: PlainMachine { page_size, files: List.filled(2, PlainFile {}) },
+  }
+}
+
+fn World.take_step(edit self, edit rng: Rng) {
+  page_size = @plain.page_size
+  (file, space) = (rng.below(2), rng.below(2))
+  offset = rng.below(file_pages * page_size)
+  address = first_page * page_size + rng.below(space_pages * page_size)
+  page_address = address - address % page_size
+  size = rng.below(1 + rng.below(3 * page_size + 1))
+  bytes = List.filled_by(size, _ => u8(1 + rng.below(255)))
+  match steps[rng.below(steps.size)] {
+    :write => {
+      @machine.write(@files[file], offset, bytes)
+      @plain.write(file, offset, bytes)
+    }
+    :truncate => {
+      @machine.truncate(@files[file], offset)
+      @plain.truncate(file, offset)
+    }
+    :flush => {
+      runs = @machine.flush_range(@files[file], offset, 3 * size)
+      expect spans(runs) == @plain.flush(file, @plain.pages(offset, 3 * size))
+    }
+    :sync => @sync(space, address, 4 * size)
+    :map => {
+      slot = Slot {
+        file,
+        page: rng.below(4),
+        is_private: rng.below(2) == 0,
+        is_writable: rng.below(8) > 0,
+      }
+
+      @map(space, page_address, 1 + 3 * size, slot)
+    }
+    :unmap => {
+      @machine.unmap(@spaces[space], page_address, size)
+      for page in @plain.pages(page_address, size) { @plain.slots.swap_remove((space, page)) }
+    }
+    :load => @load(space, address, size)
+    :store => @store(space, address, bytes)
+    :replace_space => if rng.below(8) == 0 {
+      @machine.remove_space(@spaces[space])
+      @spaces[space] = @machine.create_space()
+      @plain.slots.retain((key, _) => key.0 != space)
+    }
+  }
+}
+
+fn World.map(edit self, space: Int, address: Int, size: Int, slot: Slot) {
+  mapping = Mapping {
+    space: @spaces[space],
+    address,
+    size,
+    file: @files[slot.file],
+    offset: slot.page * @plain.page_size,
+    sharing: if slot.is_private { :private } else { :shared },
+    is_writable: slot.is_writable,
+  }
+
+  pages = @plain.pages(address, size)
+  if pages.any(page => @plain.slots.has((space, page))) {
+    expect @machine.map(mapping) fails :overlap
+    return
+  }
+
+  @machine.map(mapping)
+  for i, page in pages {
+    @plain.slots[(space, page)] = Slot { ..slot, page: slot.page + i }
+  }
+}
+
+fn World.sync(edit self, space: Int, address: Int, size: Int) {
+  runs = @machine.sync(@spaces[space], address, size)
+  slots = @plain.pages(address, size).filter_map(page => copy @plain.slots.get((space, page)))
+  for file, id in @files {
+    pages = slots.filter(slot => slot.file == file and not slot.is_private).map(slot => slot.page)
+    expect spans(runs.filter(run => run.file == id)) == @plain.flush(file, pages)
+  }
+}
+
+fn World.load(edit self, space: Int, address: Int, size: Int) {
+  if @plain.fault(space, address, size, false) is some(fault) {
+    expect @machine.load(@spaces[space], address, size) fails Fault {
+      address: fault.address,
+      kind: fault.kind,
+    }
+  } else {
+    expect @machine.load(@spaces[space], address, size) == @plain.load(space, address, size)
+  }
+}
+
+fn World.store(edit self, space: Int, address: Int, bytes: [u8]) {
+  if @plain.fault(space, address, bytes.size, true) is some(fault) {
+    expect @machine.store(@spaces[space], address, bytes) fails Fault {
+      address: fault.address,
+      kind: fault.kind,
+    }
+  } else {
+    @machine.store(@spaces[space], address, bytes)
+    @plain.store(space, address, bytes)
+  }
+}
+
+// Looking fills page tables, so this takes a copy, and later steps still meet untouched pages.
+fn World.compare(take self) {
+  page_size = @plain.page_size
+  for file, id in @files {
+    expect @machine.read(id, 0, 9999) == @plain.files[file].bytes
+    expect @machine.read_disk(id, 0, 9999) == @plain.files[file].disk
+    for page in 0..file_pages {
+      expected = @plain.slots.count((_, slot) => slot.file == file and slot.page == page)
+      expect @machine.mappings_of(id, page * page_size, 1).size == expected
+    }
+  }
+
+  for space in 0..2 {
+    for page in first_page..first_page + 2 * space_pages {
+      @load(space, page * page_size, page_size)
+    }
+  }
+}
+
+test "the package agrees with its plain version after every step" (seed: u32) {
+  var rng = random.new(seed)
+  var world = World.new(1 << rng.below(4))
+  for _ in 0..200 {
+    world.take_step(edit rng)
+    (copy world).compare()
+  }
+
+  // No frame has been lost, or freed twice.
+  for file in world.files { world.machine.remove_file(file) }
+  for space in world.spaces { world.machine.remove_space(space) }
+  expect world.machine.frames_in_use() == 0
+}
