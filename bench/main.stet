@@ -38,7 +38,7 @@ fn one_large_file() {
       var word = [u8(0); 8], total = 0
       for address in addresses {
         machine.load_into(space, address, edit word)
-        total += word[0]
+        total += Int(word.load_le64(0) % 256)
       }
 
       total

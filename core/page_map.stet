@@ -1,7 +1,7 @@
 // A sparse table with a small value for each page number, as a page table or a page cache needs.
 //
-// Pages are grouped in leaves of 64. A lookup is one hash and one index. A walk over a range visits
-// only the pages that are there, however wide the range is.
+// Pages are grouped in leaves of 64. A lookup is usually two indexes, and at worst a hash. A walk
+// over a range visits only the pages that are there, however wide the range is.
 
 import sorted { SortedSet }
 
@@ -15,27 +15,50 @@ pub type Page = Int where it >= 0
 type Leaf<T: Plain> { present: u64, values: [T; leaf_size] }
 
 // `order` has the same keys as `leaves`, and no leaf is empty.
-pub type PageMap<T: Plain> { leaves: Map<Int, Leaf<T>>, order: SortedSet<Int> }
+//
+// `hints` plays the part of a TLB. For the low bits of a key, it guesses where that leaf is in
+// `leaves`. Each guess is checked as it's used, so a stale one only costs time.
+pub type PageMap<T: Plain> { leaves: Map<Int, Leaf<T>>, order: SortedSet<Int>, hints: List<Size> }
+  where hints.size.is_power_of_two()
 
-pub fn PageMap.new() -> PageMap<T> { PageMap { leaves: Map(), order: SortedSet.new() } }
+pub fn PageMap.new() -> PageMap<T> {
+  PageMap { leaves: Map(), order: SortedSet.new(), hints: [0] }
+}
 
 // Any number can be looked up, so that a wild address needs no test of its own.
 pub inline fn PageMap.get(self, page: Int) -> T? {
-  leaf = try @leaves.get(page >> leaf_bits)
+  leaf = @leaves.value_at(try @position_of(page >> leaf_bits))
   slot = page & (leaf_size - 1)
   if ((leaf.present >> slot) & 1) == 1 { leaf.values[slot] } else { none }
+}
+
+inline fn PageMap.position_of(self, key: Int) -> Int? {
+  guess = @hints[key & (@hints.size - 1)]
+  if guess < @leaves.size and @leaves.key_at(guess) == key { guess } else { @leaves.position(key) }
 }
 
 pub fn PageMap.put(edit self, page: Page, value: T) {
   key = page >> leaf_bits
   slot = page & (leaf_size - 1)
-  if edit @leaves.get(key) is some(leaf) {
-    leaf.present |= u64(1) << slot
-    leaf.values[slot] = value
-  } else {
-    @leaves[key] = Leaf { present: u64(1) << slot, values: [value; leaf_size] }
-    _ = @order.add(key)
+  position = @position_of(key) else { @add_leaf(key, value) }
+  @hints[key & (@hints.size - 1)] = position
+  edit leaf = @leaves.value_at(position)
+  leaf.present |= u64(1) << slot
+  leaf.values[slot] = value
+}
+
+// Returns the new leaf's position.
+fn PageMap.add_leaf(edit self, key: Int, filler: T) -> Int {
+  @leaves[key] = Leaf { present: 0, values: [filler; leaf_size] }
+  _ = @order.add(key)
+  if @hints.size < 4 * @leaves.size {
+    @hints = List.filled(4 * @hints.size, 0)
+    for position in 0..@leaves.size {
+      @hints[@leaves.key_at(position) & (@hints.size - 1)] = position
+    }
   }
+
+  @leaves.size - 1
 }
 
 // Lets `keep` change each value in first..end, in ascending order, and removes those for which it
