@@ -1,0 +1,78 @@
+// Runs built code at sizes that the other tests don't reach: 256 MiB of data, 50,000 mappings, and
+// the largest file and mapping that an Int allows.
+
+import filemap { Fault, Machine, Mapping, Run }
+
+const page = 4096
+
+fn verify(holds: Bool, what: Str) {
+  if not holds { panic("not true: {what}") }
+}
+
+fn much_data() {
+  size = 256 << 20
+  var machine = Machine.new()
+  file = machine.create_file()
+  machine.truncate(file, size)
+  space = machine.create_space()
+  machine.map(Mapping { space, address: 0, size, file, sharing: :shared })
+  machine.map(Mapping { space, address: size, size, file, sharing: :private })
+
+  bytes = List.filled_by(size, i => u8(1 + i % 251))
+  machine.store(space, 0, bytes)
+  for at in 0..size by 64 * page { machine.store(space, size + at, [0]) }
+  verify(machine.read(file, 0, size) == bytes, "the file has the shared store alone")
+  verify(machine.flush(file) == [Run { file, offset: 0, size }], "it's flushed as one run")
+  verify(machine.read_disk(file, 0, size) == bytes, "the disk has it")
+
+  machine.truncate(file, 1)
+  machine.truncate(file, size)
+  verify(machine.load(space, size, size).all(byte => byte == 0), "the regained part is zeros")
+  verify(machine.frames_in_use() == 2, "only the first page and its private copy are left")
+}
+
+fn many_mappings() {
+  count = 50_000
+  var machine = Machine.new(64)
+  file = machine.create_file()
+  machine.truncate(file, count * 64)
+  spaces = List.filled_by(count, _ => machine.create_space())
+  for i, space in spaces {
+    machine.map(Mapping { space, address: 0, size: 64, file, offset: i * 64, sharing: :shared })
+    machine.store(space, 0, [1])
+  }
+
+  for i in reverse 0..count {
+    machine.flush_range(file, i * 64, 1)
+    machine.truncate(file, i * 64)
+    verify(machine.counts.protected == count - i, "a flush protects one entry")
+    verify(machine.counts.dropped == count - i, "a truncate drops one entry")
+  }
+}
+
+fn largest_range(page_size: Int) {
+  size = Int.max_value().round_down(page_size)
+  var machine = Machine.new(page_size)
+  file = machine.create_file()
+  machine.truncate(file, Int.max_value())
+  space = machine.create_space()
+  machine.map(Mapping { space, address: 0, size, file, sharing: :shared })
+  machine.store(space, 0, "a")
+  machine.store(space, size - 1, "z")
+  verify(machine.read(file, size - 1, 1) == ['z'], "the last mapped byte is in the file")
+
+  var fault: Fault? = none
+  machine.store(space, size - 1, "no") catch e { fault = e }
+  verify(fault == Fault { address: size, kind: :unmapped }, "a store past the top faults")
+  verify(machine.sync(space, 0, Int.max_value()).size == 2, "both ends are flushed")
+
+  machine.remove_file(file)
+  machine.remove_space(space)
+  verify(machine.frames_in_use() == 0, "all memory is freed")
+}
+
+fn main() {
+  much_data()
+  many_mappings()
+  for page_size in [1, page, 2 << 20] { largest_range(page_size) }
+}
