@@ -20,6 +20,8 @@ type Access = load | store
 
 // Returns the bytes at an address. They may cross pages and mappings.
 pub fn Machine.load(edit self, space: SpaceId, address: Int, size: Size) -> List<u8> fails Fault {
+  claim if fails { identical(self, old self) }
+
   // A wild size has to fault before memory is allocated for it.
   if size > @page_size() { @check_access(space, address, size, :load) }
 
@@ -31,6 +33,8 @@ pub fn Machine.load(edit self, space: SpaceId, address: Int, size: Size) -> List
 // Like `load`, but fills `buffer`, and so allocates nothing once the page has been touched.
 pub inline fn Machine.load_into(edit self, space: SpaceId, address: Int, edit buffer: [u8])
     fails Fault {
+  claim if fails { identical(self, old self) and buffer == old buffer }
+
   within = @memory.within_page(address)
   if @entry(space, @memory.page_of(address)) is some(entry)
       and within + buffer.size <= @page_size() {
@@ -53,6 +57,8 @@ fn Machine.load_pages(edit self, space: SpaceId, address: Int, edit buffer: [u8]
 // Stores bytes at an address. They may cross pages and mappings. A store never changes a file's
 // size: in a shared mapping, bytes that are past the end but within the last page are dropped.
 pub inline fn Machine.store(edit self, space: SpaceId, address: Int, bytes: [u8]) fails Fault {
+  claim if fails { identical(self, old self) }
+
   if bytes.is_empty() { return }
 
   if not @store_directly(space, @memory.page_of(address), @memory.within_page(address), bytes) {

@@ -121,6 +121,9 @@ fn Machine.readable_count(self, file: FileId, offset: Int, count: Int) -> Int {
 
 // Writes bytes, and extends the file if they go past its end. Any gap reads as zeros.
 pub fn Machine.write(edit self, file: FileId, offset: Int, bytes: [u8]) fails Refusal {
+  claim fails == (offset < 0 or offset + bytes.size > Int.max_value())
+  claim if fails { identical(self, old self) }
+
   end = range_end(offset, bytes.size)
   if bytes.is_empty() { return }
 
@@ -133,6 +136,9 @@ pub fn Machine.write(edit self, file: FileId, offset: Int, bytes: [u8]) fails Re
 
 // Shortens a file, or extends it with zeros, as ftruncate does.
 pub fn Machine.truncate(edit self, file: FileId, size: Int) fails Refusal {
+  claim fails == (size < 0)
+  claim if fails { identical(self, old self) }
+
   if size < 0 { fail :out_of_range }
 
   if size >= @file_size(file) { return @files.at(file.id).grow_to(size) }

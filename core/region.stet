@@ -16,6 +16,8 @@ pub data Region {
   is_writable: Bool,
 } where first < end
 
+pub spec fn Region.has(self, page: Int) -> Bool { @first <= page < @end }
+
 // The file's page that's shown at one of the region's.
 pub fn Region.file_page(self, page: Page) -> Page { @file_first + (page - @first) }
 
@@ -26,6 +28,18 @@ pub fn Region.file_pages(self) -> PageRange {
 
 // The part of the region that's within first..end, if any is.
 pub fn Region.part_in(self, first: Page, end: Page) -> Region? {
+  // Each page that's kept still shows the same page of the same file, in the same way.
+  claim every page: Int {
+    (@has(page) and first <= page < end) == (result is some(part) and part.has(page))
+  }
+
+  claim if result is some(part) {
+    part.file_first - part.first == @file_first - @first
+      and part.file == @file
+      and part.sharing == @sharing
+      and part.is_writable == @is_writable
+  }
+
   (from, to) = (max(@first, first), min(@end, end))
   if from >= to { return none }
   Region { ..self, first: from, end: to, file_first: @file_page(from) }
@@ -38,6 +52,11 @@ pub fn Region.overlap(self, pages: PageRange) -> PageRange {
 
 // The region's pages that show any of `file_pages`.
 pub fn Region.pages_showing(self, file_pages: PageRange) -> PageRange {
+  claim every page: Int {
+    (result.first <= page < result.end)
+      == (@has(page) and file_pages.first <= @file_first + page - @first < file_pages.end)
+  }
+
   count = @end - @first
   PageRange {
     first: @first + (file_pages.first - @file_first).clamp(0, count),
