@@ -15,25 +15,59 @@ type Node<T: Plain> {
 }
 
 pub type IntervalTree<T: Plain> { root: Box<Node<T>>? }
+  claim is_searchable(@root)
 
-pub fn IntervalTree.new() -> IntervalTree<T> { IntervalTree { root: none } }
+pub fn IntervalTree.new() -> IntervalTree<T> {
+  claim every other: Interval<T> { not result.has(other) }
+
+  IntervalTree { root: none }
+}
 
 pub fn IntervalTree.is_empty(self) -> Bool { @root is none }
 
-// No other interval may have the same start and id.
-pub fn IntervalTree.add(edit self, interval: Interval<T>) { insert(edit @root, interval) }
+// Adds an interval, in place of any that has the same start and id.
+pub fn IntervalTree.add(edit self, interval: Interval<T>) {
+  claim every other: Interval<T> {
+    @has(other)
+      == if other.is_at(interval.first, interval.id) {
+        identical(other, interval)
+      } else {
+        (old self).has(other)
+      }
+  }
+
+  insert(edit @root, interval)
+}
 
 // Removes the interval with this start and id, if there is one.
-pub fn IntervalTree.remove(edit self, first: Page, id: Int) { delete(edit @root, first, id) }
+pub fn IntervalTree.remove(edit self, first: Page, id: Int) {
+  claim every other: Interval<T> {
+    @has(other) == ((old self).has(other) and not other.is_at(first, id))
+  }
+
+  delete(edit @root, first, id)
+}
 
 // Returns the intervals that have a page in first..end, in order of their starts.
 pub fn IntervalTree.overlapping(self, first: Page, end: Page) -> List<Interval<T>> {
+  claim every other: Interval<T> {
+    is_listed(result, other)
+      == (@has(other) and first < end and other.first < end and first < other.end)
+  }
+
   var found = List<Interval<T>>()
   if first < end { search(@root, first, end, edit found) }
   found
 }
 
 fn search<T: Plain>(tree: Box<Node<T>>?, first: Page, end: Page, edit found: List<Interval<T>>) {
+  proved require is_searchable(tree)
+  claim every other: Interval<T> {
+    is_listed(found, other)
+      == (is_listed(old found, other)
+        or (holds(tree, other) and other.first < end and first < other.end))
+  }
+
   node = tree else return
   if node.reach <= first { return }
 
@@ -45,6 +79,17 @@ fn search<T: Plain>(tree: Box<Node<T>>?, first: Page, end: Page, edit found: Lis
 }
 
 fn insert<T: Plain>(edit tree: Box<Node<T>>?, interval: Interval<T>) {
+  proved require is_searchable(tree)
+  claim is_searchable(tree)
+  claim every other: Interval<T> {
+    holds(tree, other)
+      == if other.is_at(interval.first, interval.id) {
+        identical(other, interval)
+      } else {
+        holds(old tree, other)
+      }
+  }
+
   edit node = tree else {
     tree = Box.of(Node { interval, reach: interval.end, height: 1 })
     return
@@ -52,18 +97,26 @@ fn insert<T: Plain>(edit tree: Box<Node<T>>?, interval: Interval<T>) {
 
   if is_before(interval.first, interval.id, node.interval) {
     insert(edit node.left, interval)
-  } else {
+  } else if not node.interval.is_at(interval.first, interval.id) {
     insert(edit node.right, interval)
+  } else {
+    node.interval = interval
   }
 
   rebalance(edit node)
 }
 
 fn delete<T: Plain>(edit tree: Box<Node<T>>?, first: Page, id: Int) {
+  proved require is_searchable(tree)
+  claim is_searchable(tree)
+  claim every other: Interval<T> {
+    holds(tree, other) == (holds(old tree, other) and not other.is_at(first, id))
+  }
+
   edit node = tree else return
   if is_before(first, id, node.interval) {
     delete(edit node.left, first, id)
-  } else if first != node.interval.first or id != node.interval.id {
+  } else if not node.interval.is_at(first, id) {
     delete(edit node.right, first, id)
   } else if pop_first(edit node.right) is some(successor) {
     node.interval = successor
@@ -76,6 +129,22 @@ fn delete<T: Plain>(edit tree: Box<Node<T>>?, first: Page, id: Int) {
 }
 
 fn pop_first<T: Plain>(edit tree: Box<Node<T>>?) -> Interval<T>? {
+  proved require is_searchable(tree)
+  claim is_searchable(tree)
+  claim if result is some(least) {
+    every other: Interval<T> {
+      holds(old tree, other) == (holds(tree, other) or identical(other, least))
+    }
+  } else {
+    old tree is none and tree is none
+  }
+
+  claim if result is some(least) {
+    every other: Interval<T> {
+      if holds(tree, other) { is_before(least.first, least.id, other) }
+    }
+  }
+
   edit node = try tree
   if pop_first(edit node.left) is some(interval) {
     rebalance(edit node)
@@ -87,12 +156,17 @@ fn pop_first<T: Plain>(edit tree: Box<Node<T>>?) -> Interval<T>? {
   interval
 }
 
+fn Interval.is_at(self, first: Page, id: Int) -> Bool { @first == first and @id == id }
+
 fn is_before<T: Plain>(first: Page, id: Int, other: Interval<T>) -> Bool {
   first < other.first or (first == other.first and id < other.id)
 }
 
 // Mends a node after one of its children has changed, by at most one level of height.
 fn rebalance<T: Plain>(edit node: Box<Node<T>>) {
+  proved require is_in_order(node)
+  claim is_searchable(some(node)) and has_same_intervals(node, old node)
+
   tilt = tilt_of(node)
   if tilt > 1 {
     if edit node.left is some(left) and tilt_of(left) < 0 { rotate_left(edit left) }
@@ -106,6 +180,9 @@ fn rebalance<T: Plain>(edit node: Box<Node<T>>) {
 }
 
 fn rotate_right<T: Plain>(edit node: Box<Node<T>>) {
+  proved require is_in_order(node)
+  claim is_searchable(some(node)) and has_same_intervals(node, old node)
+
   var other = node.left.take() else panic("the taller side has a node")
   node.left = other.right.take()
   refresh(edit node)
@@ -115,6 +192,9 @@ fn rotate_right<T: Plain>(edit node: Box<Node<T>>) {
 }
 
 fn rotate_left<T: Plain>(edit node: Box<Node<T>>) {
+  proved require is_in_order(node)
+  claim is_searchable(some(node)) and has_same_intervals(node, old node)
+
   var other = node.right.take() else panic("the taller side has a node")
   node.right = other.left.take()
   refresh(edit node)
@@ -124,6 +204,9 @@ fn rotate_left<T: Plain>(edit node: Box<Node<T>>) {
 }
 
 fn refresh<T: Plain>(edit node: Box<Node<T>>) {
+  proved require is_in_order(node)
+  claim is_searchable(some(node)) and has_same_intervals(node, old node)
+
   node.height = max(height_of(node.left), height_of(node.right)) + 1
   node.reach = max(node.interval.end, max(reach_of(node.left), reach_of(node.right)))
 }
@@ -134,3 +217,43 @@ fn tilt_of<T: Plain>(node: Box<Node<T>>) -> Int { height_of(node.left) - height_
 fn height_of<T: Plain>(tree: Box<Node<T>>?) -> Int { tree?.height else 0 }
 
 fn reach_of<T: Plain>(tree: Box<Node<T>>?) -> Page { tree?.reach else 0 }
+
+// The claims above are written in these terms.
+
+pub spec fn IntervalTree.has(self, interval: Interval<T>) -> Bool { holds(@root, interval) }
+
+spec fn is_listed<T: Plain>(list: [Interval<T>], interval: Interval<T>) -> Bool {
+  any each in list { identical(each, interval) }
+}
+
+spec fn holds<T: Plain>(tree: Box<Node<T>>?, interval: Interval<T>) -> Bool {
+  node = tree else return false
+  identical(node.interval, interval) or holds(node.left, interval) or holds(node.right, interval)
+}
+
+spec fn has_same_intervals<T: Plain>(a: Box<Node<T>>, b: Box<Node<T>>) -> Bool {
+  every other: Interval<T> { holds(some(a), other) == holds(some(b), other) }
+}
+
+// Every node is in order, and reaches as far as each interval below it.
+spec fn is_searchable<T: Plain>(tree: Box<Node<T>>?) -> Bool {
+  node = tree else return true
+  is_searchable(node.left)
+    and is_searchable(node.right)
+    and divides(node)
+    and every other: Interval<T> {
+      if holds(tree, other) { other.end <= node.reach }
+    }
+}
+
+// As `is_searchable`, except that the top node's reach may be out of date.
+spec fn is_in_order<T: Plain>(node: Box<Node<T>>) -> Bool {
+  is_searchable(node.left) and is_searchable(node.right) and divides(node)
+}
+
+spec fn divides<T: Plain>(node: Box<Node<T>>) -> Bool {
+  every other: Interval<T> {
+    (if holds(node.left, other) { is_before(other.first, other.id, node.interval) })
+      and (if holds(node.right, other) { is_before(node.interval.first, node.interval.id, other) })
+  }
+}

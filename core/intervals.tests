@@ -51,3 +51,9 @@ test "removing an interval that isn't there changes nothing" {
   tree.remove(4, 1)
   expect tree.overlapping(4, 5).size == 1
 }
+
+test "an interval replaces one with the same start and id" {
+  var tree = IntervalTree<()>.new()
+  for end in [5, 9] { tree.add(Interval { first: 3, end, id: 1, value: () }) }
+  expect tree.overlapping(0, 99).map(each => each.end) == [9]
+}
