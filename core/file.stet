@@ -72,11 +72,31 @@ pub fn File.write_back(edit self, edit frames: Frames, pages: PageRange) -> List
 }
 
 fn add_to_runs(edit runs: List<PageRange>, page: Page) {
+  // No page is lost or added, and pages that come in ascending order make runs that can't be
+  // joined.
+  claim if are_apart(old runs) {
+    every other: Int {
+      is_in_runs(runs, other) == (other == page or is_in_runs(old runs, other))
+    }
+  }
+
+  claim if are_apart(old runs) and (old runs).all(run => run.end <= page) { are_apart(runs) }
+
   if edit runs.last() is some(run) and run.end == page {
     run.end += 1
   } else {
     runs.push(PageRange { first: page, end: page + 1 })
   }
+}
+
+spec fn is_in_runs(runs: [PageRange], page: Int) -> Bool {
+  any run in runs { run.first <= page < run.end }
+}
+
+// No run is empty, and there's a gap between each and the next.
+spec fn are_apart(runs: [PageRange]) -> Bool {
+  (every run in runs { run.first < run.end })
+    and every i in 1..runs.size { runs[i - 1].end < runs[i].first }
 }
 
 pub fn File.grow_to(edit self, size: Offset) { @size = max(@size, size) }

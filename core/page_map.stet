@@ -33,6 +33,8 @@ pub inline fn PageMap.get(self, page: Int) -> T? {
 }
 
 inline fn PageMap.position_of(self, key: Int) -> Int? {
+  claim result == @leaves.position(key)
+
   guess = @hints[key & (@hints.size - 1)]
   if guess < @leaves.size and @leaves.key_at(guess) == key { guess } else { @leaves.position(key) }
 }
