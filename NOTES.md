@@ -16,3 +16,18 @@
 4. A file that's shortened and then extended shows zeros in the regained part, however I look at it.
 5. A flush loses no write. It writes just the dirty pages, in runs that are as long as they can be.
 6. Flushing or shortening finds every mapping of the pages concerned, and leaves other entries alone.
+
+## Other rules that a user would notice
+- A private mapping sees the file's changes to a page until it first stores to that page.
+- A private store past the file's end, but inside its last page, is kept, even if the file then grows.
+- An access may cross pages and mappings. A fault names the first address that can't be touched, and
+  a store to a read-only page beyond the end is `read_only`. An access of no bytes never faults.
+- A store never changes a file's size, and nor does a write of no bytes.
+- A mapping's address and offset are multiples of the page size, and its size is rounded up to one.
+  Its rounded ends have to fit in an Int. It may go past the file's end, and may be at address 0.
+- A mapping that overlaps another is refused. Neighboring mappings are never merged.
+- Unmapping loses private copies, and doesn't flush.
+- Writing a byte dirties its whole page, even if the byte is unchanged. Truncating dirties nothing.
+- A run covers whole pages, except that it stops at the file's end.
+- `sync` flushes what a range shows through shared mappings, whoever dirtied it, and skips gaps.
+- A Machine holds at most 2^32 pages of memory, and panics beyond that.
