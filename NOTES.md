@@ -13,13 +13,17 @@
 1. A shared mapping and an ordinary read always see the same bytes.
 2. What I store in a private mapping never reaches the file, the disk or another mapping.
 3. Touching a page wholly beyond the file's end faults, and an access that faults changes nothing.
-4. A file that's shortened and then extended shows zeros in the regained part, however I look at it.
+4. Shortening a file erases what's past its new end from the file, the disk and every mapping, private
+   copies included. So if it's then extended, the regained part is zeros however I look at it, except
+   for bytes that were put there after the shortening.
 5. A flush loses no write. It writes just the dirty pages, in runs that are as long as they can be.
 6. Flushing or shortening finds every mapping of the pages concerned, and leaves other entries alone.
 
 ## Other rules that a user would notice
 - A private mapping sees the file's changes to a page until it first stores to that page.
 - A private store past the file's end, but inside its last page, is kept, even if the file then grows.
+  With pages of 4 bytes: write "abcd", map it privately, shorten it to 2, store "X" at byte 3 and extend
+  it to 4. That mapping shows the X, and the file doesn't. Shortening it to 3 or less then erases the X.
 - An access may cross pages and mappings. A fault names the first address that can't be touched, and
   a store to a read-only page beyond the end is `read_only`. An access of no bytes never faults.
 - A store never changes a file's size, and nor does a write of no bytes.

@@ -55,6 +55,21 @@ test "stored bytes that are cut off come back as zeros, in a private copy too" {
   expect seen(edit machine, space, 100, 12) == "AAAABB......"
 }
 
+test "a private store past the end outlasts an extension, but not a later shortening" {
+  var (machine, file) = machine_with("abcd")
+  space = space_with(edit machine, file, :private)
+  machine.truncate(file, 2)
+  machine.store(space, 103, "X")
+  machine.truncate(file, 2)  // This isn't a shortening.
+  machine.truncate(file, 4)
+  expect seen(edit machine, space, 100, 4) == "ab.X"
+  expect contents(machine, file) == "ab.." and on_disk(machine, file) == "ab.."
+  machine.truncate(file, each(0..4))
+  machine.write(file, 0, "ab")
+  machine.truncate(file, 4)
+  expect seen(edit machine, space, 102, 2) == ".."
+}
+
 test "shared bytes past the end are dropped, until the file grows" {
   var (machine, file) = machine_with("abcd")
   space = space_with(edit machine, file, :shared)
