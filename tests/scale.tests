@@ -1,0 +1,92 @@
+// The rules at sizes that the random steps don't reach: many mappings of a page, and large pages.
+
+import filemap { Fault, FileId, Machine, Mapping, Sharing, SpaceId }
+import ./helpers { contents, machine_with, on_disk, seen, space_with, spans }
+
+const crowd = 300
+
+// Maps a file in many spaces, as a library is in every process.
+fn crowd_with(edit machine: Machine, file: FileId, sharing: Sharing) -> List<SpaceId> {
+  List.filled_by(crowd, _ => space_with(edit machine, file, sharing))
+}
+
+test "each of many mappings of a hole sees it being filled" {
+  var (machine, file) = machine_with("")
+  machine.truncate(file, 4)
+  spaces = crowd_with(edit machine, file, each(Sharing.all))
+  expect machine.mappings_of(file, 0, 1).map(mapping => mapping.space) == spaces
+  for space in spaces { expect seen(edit machine, space, 100, 4) == "...." }
+  machine.write(file, 1, "bc")
+  for space in spaces { expect seen(edit machine, space, 100, 4) == ".bc." }
+}
+
+test "a flush notices the next store through each of many mappings of a page" {
+  var (machine, file) = machine_with("aaaa")
+  spaces = crowd_with(edit machine, file, :shared)
+  for space in spaces { machine.store(space, 100, "X") }
+  machine.flush(file)
+  expect machine.counts.protected == crowd
+  for space in spaces {
+    machine.store(space, 101, "Y")
+    expect spans(machine.flush(file)) == [(0, 4)]
+  }
+
+  expect on_disk(machine, file) == "XYaa"
+}
+
+test "shortening a file reaches each of many mappings of its pages" {
+  var (machine, file) = machine_with("aaaabbbb")
+  sharing = each(Sharing.all)
+  spaces = crowd_with(edit machine, file, sharing)
+  for space in spaces { machine.store(space, 100, "AAAABBBB") }
+  machine.truncate(file, 2)
+  for space in spaces {
+    expect machine.load(space, 104, 1) fails Fault { address: 104, kind: :beyond_end }
+    if sharing == :shared { machine.store(space, 102, "!") }
+  }
+
+  machine.truncate(file, 8)
+  for space in spaces { expect seen(edit machine, space, 100, 8) == "AA......" }
+  expect contents(machine, file) == if sharing == :shared { "AA......" } else { "aa......" }
+}
+
+// Sizes on both sides of what 8 and 16 bits can count, and a huge page.
+const large_pages = [1 << 8, 1 << 12, 1 << 16, 1 << 17, 1 << 21]
+
+test "a private copy of a large page is made once, kept, cut and freed" {
+  page = each(large_pages)
+  var machine = Machine.new(page)
+  file = machine.create_file()
+  machine.write(file, page - 4, "abcd")
+  space = machine.create_space()
+  machine.map(Mapping { space, address: page, size: page, file, sharing: :private })
+  machine.store(space, 2 * page - 4, "P")
+  machine.store(space, 2 * page - 1, "Q")
+  machine.store(space, page, "R")
+  expect seen(edit machine, space, 2 * page - 4, 4) == "PbcQ" and machine.counts.copied == 1
+  expect machine.read(file, page - 4, 4) == "abcd".bytes and machine.read(file, 0, 1) == [0]
+
+  machine.truncate(file, page - 2)
+  machine.truncate(file, page)
+  expect seen(edit machine, space, 2 * page - 4, 4) == "Pb.."
+  machine.unmap(space, page, page)
+  expect machine.frames_in_use() == 1
+}
+
+test "a shared store reaches the end of a large page, and stops at the end of the file" {
+  page = each(large_pages)
+  var machine = Machine.new(page)
+  file = machine.create_file()
+  machine.truncate(file, page)
+  space = machine.create_space()
+  machine.map(Mapping { space, address: 0, size: page, file, sharing: :shared })
+  machine.store(space, page - 4, "ab")
+  machine.store(space, page - 2, "cd")
+  expect machine.read(file, page - 4, 4) == "abcd".bytes and machine.counts.filled == 1
+
+  machine.truncate(file, page - 2)
+  machine.store(space, page - 3, "XYZ")
+  machine.truncate(file, page)
+  expect seen(edit machine, space, page - 4, 4) == "aX.."
+  expect spans(machine.flush(file)) == [(0, page)]
+}
