@@ -11,7 +11,18 @@ const first_page = 60
 const space_pages = 8
 
 type World { machine: Machine, files: List<FileId>, spaces: List<SpaceId>, plain: PlainMachine }
-type Step = write | truncate | flush | sync | map | unmap | load | store | replace_space
+
+type Step =
+  | write
+  | truncate
+  | flush
+  | sync
+  | map
+  | unmap
+  | load
+  | store
+  | replace_space
+  | remove_file
 
 // Accesses are the most common, so that page tables have entries when the other steps come.
 const steps: List<Step> =
@@ -71,6 +82,23 @@ fn World.take_step(edit self, edit rng: Rng) {
       @machine.remove_space(@spaces[space])
       @spaces[space] = @machine.create_space()
       @plain.slots.retain((key, _) => key.0 != space)
+    }
+    :remove_file => if rng.below(4) == 0 {
+      @machine.remove_file(@files[file])
+      @plain.files[file].is_removed = true
+    }
+  }
+
+  @replace_lost_files()
+}
+
+// A removed file takes part in the steps for as long as it's mapped, and then a new one does.
+fn World.replace_lost_files(edit self) {
+  for file in 0..2 {
+    expect @machine.has_file(@files[file]) == @plain.has_file(file)
+    if not @plain.has_file(file) {
+      @files[file] = @machine.create_file()
+      @plain.files[file] = PlainFile {}
     }
   }
 }

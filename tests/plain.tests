@@ -3,7 +3,12 @@
 
 import filemap { Fault }
 
-pub data PlainFile { bytes: List<u8> = [], disk: List<u8> = [], dirty: Set<Int> = Set() }
+pub data PlainFile {
+  bytes: List<u8> = [],
+  disk: List<u8> = [],
+  dirty: Set<Int> = Set(),
+  is_removed: Bool = false,
+}
 
 // One mapped page.
 pub data Slot { file: Int, page: Int, is_private: Bool, is_writable: Bool, own: List<u8>? = none }
@@ -13,6 +18,10 @@ pub data PlainMachine {
   page_size: Int,
   files: List<PlainFile>,
   slots: Map<(Int, Int), Slot> = Map(),
+}
+
+pub fn PlainMachine.has_file(self, file: Int) -> Bool {
+  not @files[file].is_removed or @slots.any((_, slot) => slot.file == file)
 }
 
 pub fn PlainMachine.write(edit self, file: Int, offset: Int, bytes: [u8]) {
