@@ -1,4 +1,4 @@
-import filemap { Fault, Mapping, Refusal, Sharing }
+import filemap { Counts, Fault, Mapping, Refusal, Sharing }
 import ./helpers { machine_with, seen, shown, space_with }
 
 test "a mapping sees ordinary writes, even to a page that it saw as a hole" {
@@ -10,6 +10,17 @@ test "a mapping sees ordinary writes, even to a page that it saw as a hole" {
   machine.write(file, 3, "XY")
   expect seen(edit machine, space, 102, 4) == "cXY."
   expect seen(edit machine, space, 108, 4) == "...."
+}
+
+test "filling one hole leaves the entries of the other holes alone" {
+  var (machine, file) = machine_with("")
+  machine.truncate(file, 16)
+  space = space_with(edit machine, file, each(Sharing.all))
+  _ = machine.load(space, 100, 16)
+  machine.write(file, 4, "X")
+  expect machine.counts == Counts { filled: 4, dropped: 1 }
+  expect seen(edit machine, space, 100, 16) == "....X..........."
+  expect machine.counts == Counts { filled: 5, dropped: 1 }
 }
 
 test "the rest of the last page is zeros, and the next page faults until the file reaches it" {

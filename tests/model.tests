@@ -74,14 +74,14 @@ fn World.take_step(edit self, edit rng: Rng) {
     }
     :unmap => {
       @machine.unmap(@spaces[space], page_address, size)
-      for page in @plain.pages(page_address, size) { @plain.slots.swap_remove((space, page)) }
+      @plain.unmap(space, @plain.pages(page_address, size))
     }
     :load => @load(space, address, size)
     :store => @store(space, address, bytes)
     :replace_space => if rng.below(8) == 0 {
       @machine.remove_space(@spaces[space])
       @spaces[space] = @machine.create_space()
-      @plain.slots.retain((key, _) => key.0 != space)
+      @plain.unmap(space, @plain.slots.keys().filter(key => key.0 == space).map(key => key.1))
     }
     :remove_file => if rng.below(4) == 0 {
       @machine.remove_file(@files[file])
@@ -160,6 +160,9 @@ fn World.store(edit self, space: Int, address: Int, bytes: [u8]) {
 
 // Looking fills page tables, so this takes a copy, and later steps still meet untouched pages.
 fn World.compare(take self) {
+  expect @machine.counts == @plain.counts
+  expect @machine.frames_in_use() == @plain.frames_in_use()
+
   page_size = @plain.page_size
   for file, id in @files {
     expect @machine.read(id, 0, 9999) == @plain.files[file].bytes

@@ -1,23 +1,58 @@
 // A plain version of the package, which works a byte at a time. It has no page tables, frames or
 // trees, and calls nothing of the real one. Files and spaces are numbered from 0.
 
-import filemap { Fault }
+import filemap { Counts, Fault }
 
 pub data PlainFile {
   bytes: List<u8> = [],
   disk: List<u8> = [],
   dirty: Set<Int> = Set(),
+  written: Set<Int> = Set(),  // The pages that aren't holes.
+  flushed: Set<Int> = Set(),  // Those that aren't holes on the disk.
   is_removed: Bool = false,
 }
 
 // One mapped page.
-pub data Slot { file: Int, page: Int, is_private: Bool, is_writable: Bool, own: List<u8>? = none }
+pub data Slot {
+  file: Int,
+  page: Int,
+  is_private: Bool,
+  is_writable: Bool,
+  own: List<u8>? = none,
+  // These only decide the counts. They say whether a load, and a store to how many of the page's
+  // bytes, would go without a page fault.
+  is_touched: Bool = false,
+  storable: Int = 0,
+}
 
 // `slots` is keyed by a space and a page of it.
 pub data PlainMachine {
   page_size: Int,
   files: List<PlainFile>,
   slots: Map<(Int, Int), Slot> = Map(),
+  counts: Counts = Counts {},
+}
+
+pub fn PlainMachine.frames_in_use(self) -> Int {
+  @files.sum(file => file.written.size + file.dirty.intersection(file.flushed).size)
+    + @slots.count((_, slot) => slot.own is not none)
+}
+
+// The keys of the slots that show a file's page.
+fn PlainMachine.showing(self, file: Int, page: Int) -> List<(Int, Int)> {
+  @slots.keys().filter(key => @slots[key].file == file and @slots[key].page == page)
+}
+
+fn PlainMachine.drop_entry(edit self, key: (Int, Int)) {
+  @counts.dropped += Int(@slots[key].is_touched)
+  @slots[key] = Slot { ..@slots[key], own: none, is_touched: false, storable: 0 }
+}
+
+pub fn PlainMachine.unmap(edit self, space: Int, pages: [Int]) {
+  for page in pages.filter(each => @slots.has((space, each))) {
+    @drop_entry((space, page))
+    @slots.swap_remove((space, page))
+  }
 }
 
 pub fn PlainMachine.has_file(self, file: Int) -> Bool {
@@ -29,7 +64,14 @@ pub fn PlainMachine.write(edit self, file: Int, offset: Int, bytes: [u8]) {
     at = offset + i
     if at >= @files[file].bytes.size { @truncate(file, at + 1) }
     @files[file].bytes[at] = byte
-    @files[file].dirty.add(at / @page_size)
+    page = at / @page_size
+    @files[file].dirty.add(page)
+    if @files[file].written.has(page) { continue }
+
+    @files[file].written.add(page)
+    for key in @showing(file, page) {
+      if @slots[key].own is none { @drop_entry(key) }
+    }
   }
 }
 
@@ -44,11 +86,18 @@ pub fn PlainMachine.truncate(edit self, file: Int, size: Int) {
   target.bytes.truncate(size)
   target.disk.truncate(size)
   target.dirty.retain(page => page * @page_size < size)
+  target.written.retain(page => page * @page_size < size)
+  target.flushed.retain(page => page * @page_size < size)
   for key in @slots.keys() {
+    start = @slots[key].page * @page_size
+    if @slots[key].file != file { continue }
+    if start >= size {
+      @drop_entry(key)
+      continue
+    }
+
     edit slot = @slots[key]
-    start = slot.page * @page_size
-    if slot.file != file { continue }
-    if start >= size { slot.own = none }
+    if not slot.is_private { slot.storable = min(slot.storable, size - start) }
     if edit slot.own is some(own) {
       for i in 0..@page_size {
         if start + i >= size { own[i] = 0 }
@@ -72,7 +121,17 @@ pub fn PlainMachine.flush(edit self, file: Int, pages: [Int]) -> List<(Int, Int)
     }
   }
 
-  target.dirty.retain(page => not pages.has(page))
+  for page in target.dirty.keys().filter(each => pages.has(each)) {
+    @files[file].dirty.swap_remove(page)
+    @files[file].flushed.add(page)
+    for key in @showing(file, page) {
+      if @slots[key].is_private { continue }
+
+      @counts.protected += Int(@slots[key].storable > 0)
+      @slots[key].storable = 0
+    }
+  }
+
   runs
 }
 
@@ -93,7 +152,16 @@ pub fn PlainMachine.fault(self, space: Int, start: Int, size: Int, is_store: Boo
   none
 }
 
-pub fn PlainMachine.load(self, space: Int, start: Int, size: Int) -> List<u8> {
+pub fn PlainMachine.load(edit self, space: Int, start: Int, size: Int) -> List<u8> {
+  for page in @pages(start, size) {
+    @counts.filled += Int(not @slots[(space, page)].is_touched)
+    @slots[(space, page)].is_touched = true
+  }
+
+  @seen(space, start, size)
+}
+
+fn PlainMachine.seen(self, space: Int, start: Int, size: Int) -> List<u8> {
   List.filled_by(size, i => {
     slot = @slots[(space, (start + i) / @page_size)]
     within = (start + i) % @page_size
@@ -103,16 +171,31 @@ pub fn PlainMachine.load(self, space: Int, start: Int, size: Int) -> List<u8> {
 }
 
 pub fn PlainMachine.store(edit self, space: Int, start: Int, bytes: [u8]) {
+  for page in @pages(start, bytes.size) {
+    from = max(start, page * @page_size)
+    to = min(start + bytes.size, (page + 1) * @page_size)
+    @store_in_page((space, page), from % @page_size, bytes[from - start..to - start])
+  }
+}
+
+fn PlainMachine.store_in_page(edit self, key: (Int, Int), within: Int, bytes: [u8]) {
+  slot = @slots[key]
+  start = slot.page * @page_size
+  room = if slot.is_private { @page_size } else { @files[slot.file].bytes.size - start }
   for i, byte in bytes {
-    (page, within) = ((start + i) / @page_size, (start + i) % @page_size)
-    slot = @slots[(space, page)]
-    at = slot.page * @page_size + within
     if slot.is_private {
-      var own = @load(space, page * @page_size, @page_size)
-      own[within] = byte
-      @slots[(space, page)].own = own
-    } else if at < @files[slot.file].bytes.size {
-      @write(slot.file, at, [byte])
+      var own = @seen(key.0, key.1 * @page_size, @page_size)
+      own[within + i] = byte
+      @slots[key].own = own
+    } else if within + i < room {
+      @write(slot.file, start + within + i, [byte])
     }
+  }
+
+  if within < room and within + bytes.size > slot.storable {
+    @counts.filled += 1
+    @counts.copied += Int(slot.is_private)
+    @slots[key].is_touched = true
+    @slots[key].storable = min(room, @page_size)
   }
 }
