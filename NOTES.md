@@ -33,5 +33,6 @@
 - Unmapping loses private copies, and doesn't flush.
 - Writing a byte dirties its whole page, even if the byte is unchanged. Truncating dirties nothing.
 - A run covers whole pages, except that it stops at the file's end.
-- `sync` flushes what a range shows through shared mappings, whoever dirtied it, and skips gaps.
+- `sync` flushes what a range shows through shared mappings, whoever dirtied it, and skips gaps. Its runs
+  come file by file, in the order that the range first shows the files, and then in order of offset.
 - A Machine holds at most 2^32 pages of memory, and panics beyond that.

@@ -64,3 +64,23 @@ test "a sync joins runs across mappings that meet in the file, and keeps files a
   expect machine.sync(space, 0, 99)
     == [Run { file, offset: 0, size: 8 }, Run { file: other, offset: 8, size: 4 }]
 }
+
+test "a sync gives files in the order that the range first shows them" {
+  var machine = Machine.new(4)
+  files = List.filled_by(3, _ => machine.create_file())
+  for file in files { machine.write(file, 0, "aaaabbbbcccc") }
+  space = machine.create_space()
+  for i, (file, offset) in [(1, 8), (2, 0), (0, 0), (1, 0)] {
+    machine.map(Mapping {
+      space,
+      address: 4 * i,
+      size: 4,
+      file: files[file],
+      offset,
+      sharing: :shared,
+    })
+  }
+
+  expect machine.sync(space, 0, 16).map(run => (run.file, run.offset))
+    == [(files[1], 0), (files[1], 8), (files[2], 0), (files[0], 0)]
+}

@@ -1,6 +1,6 @@
 // Takes random steps in both the package and its plain version, and compares all that can be seen.
 
-import filemap { Fault, FileId, Machine, Mapping, SpaceId }
+import filemap { Fault, FileId, Machine, Mapping, Run, SpaceId }
 import random { Rng }
 import ./helpers { spans }
 import ./plain { PlainFile, PlainMachine, Slot }
@@ -129,10 +129,16 @@ fn World.map(edit self, space: Int, address: Int, size: Int, slot: Slot) {
 fn World.sync(edit self, space: Int, address: Int, size: Int) {
   runs = @machine.sync(@spaces[space], address, size)
   slots = @plain.pages(address, size).filter_map(page => copy @plain.slots.get((space, page)))
-  for file, id in @files {
-    pages = slots.filter(slot => slot.file == file and not slot.is_private).map(slot => slot.page)
-    expect spans(runs.filter(run => run.file == id)) == @plain.flush(file, pages)
+  shared = slots.filter(slot => not slot.is_private)
+  var expected = List<Run>()
+  for slot in shared {
+    pages = shared.filter(other => other.file == slot.file).map(other => other.page)
+    for span in @plain.flush(slot.file, pages) {
+      expected.push(Run { file: @files[slot.file], offset: span.0, size: span.1 })
+    }
   }
+
+  expect runs == expected
 }
 
 fn World.load(edit self, space: Int, address: Int, size: Int) {
