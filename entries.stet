@@ -49,12 +49,13 @@ fn Machine.dirty_frame(edit self, file: Id<File>, page: Page) -> Frame {
   if @files.at(file).is_mapped_hole(page) {
     pages = PageRange { first: page, end: page + 1 }
     for view in @views_of(file, pages) {
-      showing = view.region.pages_showing(pages)
-      @spaces.at(view.space).entries.retain_in(showing.first, showing.end, (_, edit entry) => {
-        is_stale = entry.frame == zero_frame  // A private copy isn't.
-        @counts.dropped += Int(is_stale)
-        not is_stale
-      })
+      at = view.region.pages_showing(pages).first
+
+      // A private copy isn't stale.
+      if @spaces.at(view.space).entries.get(at) is some(entry) and entry.frame == zero_frame {
+        @spaces.at(view.space).entries.remove_in(at, at + 1)
+        @counts.dropped += 1
+      }
     }
   }
 
@@ -67,10 +68,8 @@ fn Machine.protect_entries(edit self, file: Id<File>, pages: PageRange) {
     if view.region.sharing == :private or not view.region.is_writable { continue }
 
     showing = view.region.pages_showing(pages)
-    @spaces.at(view.space).entries.edit_in(showing.first, showing.end, (edit entry) => {
-      @counts.protected += Int(entry.storable > 0)
-      entry.storable = 0
-    })
+    @counts.protected += @spaces.at(view.space).entries
+      .update_in(showing.first, showing.end, entry => Entry { frame: entry.frame })
   }
 }
 
@@ -87,14 +86,14 @@ fn Machine.cut_entries(edit self, file: Id<File>, size: Int) {
   // The new last page stays mapped, but loses all after its first `kept` bytes.
   last = PageRange { first: lost.first - 1, end: lost.first }
   for view in @views_of(file, last) {
-    showing = view.region.pages_showing(last)
-    @spaces.at(view.space).entries.edit_in(showing.first, showing.end, (edit entry) => {
-      if entry.is_private_copy(view.region) {
-        @memory.zero_from(entry.frame, kept)
-      } else {
-        entry.storable = min(entry.storable, u32(kept))
-      }
-    })
+    page = view.region.pages_showing(last).first
+    edit entries = @spaces.at(view.space).entries
+    entry = entries.get(page) else continue
+    if entry.is_private_copy(view.region) {
+      @memory.zero_from(entry.frame, kept)
+    } else {
+      entries.put(page, Entry { frame: entry.frame, storable: min(entry.storable, u32(kept)) })
+    }
   }
 }
 
@@ -103,8 +102,13 @@ fn Machine.views_of(self, file: Id<File>, pages: PageRange) -> List<View> {
 }
 
 fn Machine.drop_entries(edit self, space: Id<Space>, holder: Region, pages: PageRange) {
-  @spaces.at(space).entries.drain(pages.first, pages.end, (_, entry) => {
+  edit entries = @spaces.at(space).entries
+  var from = pages.first
+  while entries.first_in(from, pages.end) is some((page, entry)) {
     if entry.is_private_copy(holder) { @memory.release(entry.frame) }
     @counts.dropped += 1
-  })
+    from = page + 1
+  }
+
+  entries.remove_in(pages.first, from)
 }

@@ -63,11 +63,14 @@ pub fn File.prepare_write(edit self, edit frames: Frames, page: Page) -> Frame {
 // Writes back the dirty pages among `pages`, and returns them as ascending runs.
 pub fn File.write_back(edit self, edit frames: Frames, pages: PageRange) -> List<PageRange> {
   var runs = List<PageRange>()
-  @dirty.drain(pages.first, pages.end, (page, outdated) => {
+  var from = pages.first
+  while @dirty.first_in(from, pages.end) is some((page, outdated)) {
     frames.release(outdated)
     add_to_runs(edit runs, page)
-  })
+    from = page + 1
+  }
 
+  @dirty.remove_in(pages.first, from)
   runs
 }
 
@@ -111,7 +114,13 @@ pub fn File.shrink_to(edit self, edit frames: Frames, size: Offset) {
 }
 
 fn cut_pages(edit pages: PageMap<Frame>, edit frames: Frames, size: Offset) {
-  pages.drain(frames.pages_for(size), Int.max_value(), (_, frame) => frames.release(frame))
+  var from = frames.pages_for(size)
+  while pages.first_in(from, Int.max_value()) is some((page, frame)) {
+    frames.release(frame)
+    from = page + 1
+  }
+
+  pages.remove_in(frames.pages_for(size), from)
   within = frames.within_page(size)
   if within != 0 and pages.get(frames.page_of(size)) is some(frame) {
     frames.zero_from(frame, within)

@@ -15,16 +15,26 @@ test "a PageMap agrees with a plain Map" (steps: List<Step>) {
       }
       :drain(from, to) => {
         var drained = List<(Int, u8)>()
-        table.drain(pages[from], pages[to], (page, value) => drained.push((page, value)))
+        var next = pages[from]
+        while table.first_in(next, pages[to]) is some((page, value)) {
+          drained.push((page, value))
+          next = page + 1
+        }
+
+        table.remove_in(pages[from], pages[to])
         inside = model.keys().filter(page => pages[from] <= page < pages[to]).sorted()
         expect drained == inside.map(page => (page, model[page]))
         model.retain((page, _) => not inside.has(page))
       }
       :halve_and_drop_odd(from, to) => {
-        table.retain_in(pages[from], pages[to], (_, edit value) => {
-          value /= 2
-          value % 2 == 0
-        })
+        count = model.count((page, value) => pages[from] <= page < pages[to] and value > 0)
+        expect table.update_in(pages[from], pages[to], value => value / 2) == count
+        var next = pages[from]
+        while table.first_in(next, pages[to]) is some((page, value)) {
+          if value % 2 == 1 { table.remove_in(page, page + 1) }
+
+          next = page + 1
+        }
 
         for page in model.keys().filter(page => pages[from] <= page < pages[to]) {
           model[page] /= 2
