@@ -9,11 +9,12 @@ import ./core/file { File, PageRange, View, all_pages }
 import ./core/frames { Frame, Frames, each_piece, zero_frame }
 import ./core/intervals { Interval }
 import ./core/page_map { Page }
+import ./core/paging { page_at, page_start, place_in_page }
 import ./core/region { Region }
 import ./core/space { Entry, LinkedRegion, Space }
 
 // A power of two, up to 1 GiB.
-pub type PageSize = frames.PageSize
+pub type PageSize = paging.PageSize
 
 // An id belongs to the Machine that made it, and is never reused. It's the simulator's own mistake
 // to pass the id of something that's gone, so that panics. `has_file` and `has_space` test for it.

@@ -4,9 +4,10 @@
 // when the page is first dirtied, and writing the page back just gives that frame up.
 
 import idmap { Id }
-import ./frames { Frame, Frames, zero_frame }
-import ./intervals { IntervalTree }
+import ./frames { Frame, Frames, Holder, zero_frame }
+import ./intervals { Interval, IntervalTree }
 import ./page_map { Page, PageMap }
+import ./paging { page_at, page_start, place_in_page }
 import ./region { Region }
 import ./space { Space }
 
@@ -21,12 +22,12 @@ pub const all_pages = PageRange { first: 0, end: Int.max_value() }
 // One of the places where a file is mapped.
 pub data View { space: Id<Space>, region: Region }
 
-// Every byte of a frame that's past `size` is zero, so growing a file has nothing to clear.
 pub type File {
   pub readonly size: Offset = 0,
   // A hole is absent, or `zero_frame` once it's been mapped.
   cache: PageMap<Frame> = PageMap.new(),
-  dirty: PageMap<Frame> = PageMap.new(),  // What the disk still holds for each dirty page.
+  // What the disk still holds for each dirty page.
+  dirty: PageMap<Frame> = PageMap.new(),
   pub views: IntervalTree<View> = IntervalTree.new(),  // By the pages of the file that each shows.
   pub is_removed: Bool = false,
 }
@@ -48,13 +49,21 @@ pub fn File.is_mapped_hole(self, page: Page) -> Bool { @cache.get(page) == zero_
 pub fn File.disk_frame(self, page: Page) -> Frame { @dirty.get(page) else @frame(page) }
 
 // Marks a page as dirty, and returns its frame, ready to be written.
-pub fn File.prepare_write(edit self, edit frames: Frames, page: Page) -> Frame {
+pub fn File.prepare_write(
+  edit self,
+  id: ProofOnly<Id<File>>,
+  edit frames: Frames,
+  page: Page,
+) -> Frame {
   if @cache.get(page) is some(frame) and frame != zero_frame {
-    if @dirty.get(page) is none { @dirty.put(page, frames.duplicate(frame)) }
+    if @dirty.get(page) is none {
+      @dirty.put(page, frames.duplicate(frame, proof_only(:disk(id, page))))
+    }
+
     return frame
   }
 
-  frame = frames.duplicate(zero_frame)
+  frame = frames.duplicate(zero_frame, proof_only(:cache(id, page)))
   @cache.put(page, frame)
   @dirty.put(page, zero_frame)
   frame

@@ -1,8 +1,10 @@
 // The simulated physical memory: one block of bytes, handed out a page at a time.
 
+import idmap { Id }
+import ./file { File }
 import ./page_map { Page }
-
-pub type PageSize = Int where 1 <= it <= 1 << 30 and it.is_power_of_two()
+import ./paging { PageSize, page_at, page_start, place_in_page }
+import ./space { Space }
 
 // The number of a page of physical memory.
 pub type Frame = distinct u32
@@ -10,25 +12,54 @@ pub type Frame = distinct u32
 // Stands for every hole in every file, so nothing may write to it.
 pub const zero_frame = Frame(0)
 
+// What a frame is used for: a file's page, what the disk has for one, or a private copy. Proofs
+// keep one holder for each frame, which is how they know that a write to it changes nothing else.
+pub spec type Holder = cache(Id<File>, Int) | disk(Id<File>, Int) | private_copy(Id<Space>, Int)
+
 pub type Frames {
   pub readonly page_size: PageSize,
   page_bits: Int where 0 <= it <= 30,
   bytes: List<u8>,
   vacant: List<Frame> = [],
+  holders: ProofOnly<SpecMap<Frame, Holder>> = proof_only(SpecMap()),
 }
+  claim @page_size == 1 << @page_bits
+  claim is_accounted_for(@bytes.size, @page_size, @vacant, @holders)
+  claim @bytes.size >= @page_size and every i in 0..@page_size { @bytes[i] == 0 }
 
 pub fn Frames.new(page_size: PageSize) -> Frames {
-  Frames { page_size, page_bits: u64(page_size).trailing_zeros(), bytes: List.filled(page_size, 0) }
+  claim result.page_size == page_size
+
+  Frames { page_size, page_bits: page_size.trailing_zeros(), bytes: List.filled(page_size, 0) }
 }
 
 // The page that a byte's position is in.
-pub fn Frames.page_of(self, position: Int) -> Int { position >> @page_bits }
+pub fn Frames.page_of(self, position: Int) -> Int {
+  claim result == page_at(position, @page_size)
+
+  position >> @page_bits
+}
 
 // How far a position is into its page.
-pub fn Frames.within_page(self, position: Int) -> Int { position & (@page_size - 1) }
+pub fn Frames.within_page(self, position: Int) -> Int {
+  claim result == place_in_page(position, @page_size)
+
+  position & (@page_size - 1)
+}
+
+// The position of a page's first byte.
+pub fn Frames.start_of(self, page: Page) -> Int {
+  claim result == page_start(page, @page_size)
+
+  page * @page_size
+}
 
 // How many pages it takes to hold this many bytes.
-pub fn Frames.pages_for(self, size: Int) -> Page { @page_of(size) + Int(@within_page(size) != 0) }
+pub fn Frames.pages_for(self, size: Int) -> Page {
+  claim size <= page_start(result, @page_size) < size + @page_size
+
+  @page_of(size) + Int(@within_page(size) != 0)
+}
 
 // Cuts `size` bytes from `position` at the page boundaries. `visit` gets each piece's page, where
 // in that page it starts, and the part of 0..size that it covers.
@@ -50,38 +81,130 @@ pub inline fn each_piece(
 pub fn Frames.used_count(self) -> Int { (@bytes.size >> @page_bits) - 1 - @vacant.size }
 
 // Returns a frame that nothing else uses, with the same bytes as `original`.
-pub fn Frames.duplicate(edit self, original: Frame) -> Frame {
-  frame = @vacant.pop() else { @add_frame() }
-  @bytes.copy_items(@start_of(original), @start_of(frame), @page_size)
+pub fn Frames.duplicate(edit self, original: Frame, holder: ProofOnly<Holder>) -> Frame {
+  proved require original == zero_frame or @holder(original) is not none
+  claim result != zero_frame and (old self).holder(result) is none and @holder(result) == holder
+  claim every i: Int { @byte(result, i) == (old self).byte(original, i) }
+  claim every other: Frame {
+    other == result or @holder(other) == (old self).holder(other)
+  }
+
+  claim every other: Frame, i: Int {
+    other == result or @byte(other, i) == (old self).byte(other, i)
+  }
+
+  // Memory only grows when no freed frame is left.
+  claim (old @vacant).is_empty() or @bytes.size == old @bytes.size
+
+  if @vacant.is_empty() { @add_frame() }
+  frame = @vacant.last() else panic("a frame was just added")
+  @bytes.copy_items(@position_of(original), @position_of(frame), @page_size)
+  _ = @vacant.pop()
+  @holders = proof_only(@holders.with_entry(frame, holder))
   frame
 }
 
-fn Frames.add_frame(edit self) -> Frame {
-  number = u32.of(@bytes.size >> @page_bits) else panic("all 2^32 frames are in use")
+fn Frames.add_frame(edit self) {
+  claim every other: Frame { @holder(other) == (old self).holder(other) }
+  claim every other: Frame, i: Int { @byte(other, i) == (old self).byte(other, i) }
+
+  number = u32.of(@page_of(@bytes.size)) else panic("all 2^32 frames are in use")
   @bytes.grow_by(@page_size, 0)
-  Frame(number)
+  @vacant.push(Frame(number))
 }
 
 pub fn Frames.release(edit self, frame: Frame) {
-  if frame != zero_frame { @vacant.push(frame) }
+  proved require frame == zero_frame or @holder(frame) is not none
+  claim every other: Frame { other == frame or @holder(other) == (old self).holder(other) }
+  claim every other: Frame, i: Int { @byte(other, i) == (old self).byte(other, i) }
+
+  if frame == zero_frame { return }
+
+  @vacant.push(frame)
+  @holders = proof_only(@holders.without(frame))
 }
 
 pub inline fn Frames.read(self, frame: Frame, within: Int, edit out: [u8]) {
-  start = @start_of(frame) + within
+  proved require 0 <= within and within + out.size <= @page_size
+  claim every i in 0..out.size { out[i] == @byte(frame, within + i) }
+
+  start = @position_of(frame) + within
   out.copy_from(@bytes[start..start + out.size])
 }
 
 pub inline fn Frames.write(edit self, frame: Frame, within: Int, bytes: [u8]) {
   require frame != zero_frame
+  proved require 0 <= within and within + bytes.size <= @page_size
+  claim every other: Frame { @holder(other) == (old self).holder(other) }
+  claim every other: Frame, i: Int {
+    @byte(other, i)
+      == if other == frame and within <= i < within + bytes.size {
+        bytes[i - within]
+      } else {
+        (old self).byte(other, i)
+      }
+  }
 
-  start = @start_of(frame) + within
+  start = @position_of(frame) + within
   @bytes[start..start + bytes.size].copy_from(bytes)
 }
 
 // Zeroes a frame from `within` to its end.
 pub fn Frames.zero_from(edit self, frame: Frame, within: Int) {
-  start = @start_of(frame)
+  proved require 0 <= within
+  claim every other: Frame { @holder(other) == (old self).holder(other) }
+  claim every other: Frame, i: Int {
+    @byte(other, i) == if other == frame and within <= i { 0 } else { (old self).byte(other, i) }
+  }
+
+  start = @position_of(frame)
   @bytes[start + within..start + @page_size].fill(0)
 }
 
-fn Frames.start_of(self, frame: Frame) -> Int { Int(u32(frame)) << @page_bits }
+fn Frames.position_of(self, frame: Frame) -> Int {
+  claim result == page_start(u32(frame), @page_size)
+
+  Int(u32(frame)) << @page_bits
+}
+
+// The claims above are written in these terms.
+
+// One of a frame's bytes, or 0 for a place that's outside it.
+pub spec fn Frames.byte(self, frame: Frame, within: Int) -> u8 {
+  opaque
+
+  claim if frame == zero_frame { result == 0 }
+
+  if 0 <= within < @page_size {
+    @bytes.get(page_start(u32(frame), @page_size) + within) else 0
+  } else {
+    0
+  }
+}
+
+pub spec fn Frames.holder(self, frame: Frame) -> Holder? {
+  opaque
+
+  claim if frame == zero_frame { result is none }
+
+  @holders.get(frame)
+}
+
+// Memory is whole frames. No frame is vacant twice, or both vacant and held.
+spec fn is_accounted_for(
+  size: Int,
+  page_size: PageSize,
+  vacant: [Frame],
+  holders: SpecMap<Frame, Holder>,
+) -> Bool {
+  opaque
+  count = page_at(size, page_size)
+  size == page_start(count, page_size)
+    and (every frame: Frame {
+      if holders.has(frame) { 0 < u32(frame) < count }
+    })
+    and (every frame in vacant { 0 < u32(frame) < count and not holders.has(frame) })
+    and every j in 0..vacant.size {
+      every i in 0..j { vacant[i] != vacant[j] }
+    }
+}

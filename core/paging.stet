@@ -1,0 +1,39 @@
+// The terms in which claims divide bytes into pages. They're opaque, so that proofs use the facts
+// below and don't have to multiply or divide.
+
+pub type PageSize = Int where 1 <= it <= 1 << 30 and it.is_power_of_two()
+
+// The position of a page's first byte.
+pub spec fn page_start(page: Int, page_size: PageSize) -> Int {
+  opaque
+
+  claim (result < 0) == (page < 0), (result == 0) == (page == 0), page < 0 or page <= result
+
+  page * page_size
+}
+
+// The page that a byte's position is in.
+pub spec fn page_at(position: Int, page_size: PageSize) -> Int {
+  opaque
+
+  claim page_start(result, page_size) <= position < page_start(result, page_size) + page_size
+  claim if position < 0 { position <= result < 0 } else { 0 <= result <= position }
+
+  position.floor_div(page_size)
+}
+
+// How far a position is into its page.
+pub spec fn place_in_page(position: Int, page_size: PageSize) -> Int {
+  position - page_start(page_at(position, page_size), page_size)
+}
+
+pub proof fn pages_are_in_order(a: Int, b: Int, page_size: PageSize) {
+  about page_start(a, page_size), page_start(b, page_size)
+  claim if a < b {
+    page_start(a, page_size) + page_size <= page_start(b, page_size)
+  }
+
+  claim if a + 1 == b {
+    page_start(a, page_size) + page_size == page_start(b, page_size)
+  }
+}
