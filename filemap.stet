@@ -79,7 +79,7 @@ fn Machine.free_if_unused(edit self, file: Id<File>) {
   edit target = @files.at(file)
   if not target.is_removed or not target.views.is_empty() { return }
 
-  target.shrink_to(edit @memory, 0)
+  target.shrink_to(proof_only(file), edit @memory, 0)
   _ = @files.remove(file)
 }
 
@@ -145,7 +145,7 @@ pub fn Machine.truncate(edit self, file: FileId, size: Int) fails Refusal {
   if size >= @file_size(file) { return @files.at(file.id).grow_to(size) }
 
   @cut_entries(file.id, size)
-  @files.at(file.id).shrink_to(edit @memory, size)
+  @files.at(file.id).shrink_to(proof_only(file.id), edit @memory, size)
 }
 
 // Writes all of a file's dirty pages to the disk, as fsync does, and returns the runs in order.
@@ -160,10 +160,11 @@ pub fn Machine.flush_range(edit self, file: FileId, offset: Int, size: Int) -> i
 }
 
 fn Machine.flush_pages(edit self, file: FileId, pages: PageRange) -> List<Run> {
-  written = @files.at(file.id).write_back(edit @memory, pages)
-  var runs = List<Run>()
-  for run in written {
+  var runs = List<Run>(), from = pages.first
+  while @files.at(file.id).first_dirty_run(from, pages.end) is some(run) {
     @protect_entries(file.id, run)
+    @files.at(file.id).write_back(proof_only(file.id), edit @memory, run)
+    from = run.end
     offset = run.first * @memory.page_size
     last_offset = (run.end - 1) * @memory.page_size
     end = last_offset + min(@memory.page_size, @file_size(file) - last_offset)

@@ -32,12 +32,21 @@ pub type File {
   pub is_removed: Bool = false,
 }
 
-pub fn File.new() -> File { File {} }
+pub fn File.new() -> File {
+  claim result.size == 0 and not result.is_removed
+  claim every page: Int { result.cached(page) is none and not result.is_dirty(page) }
+  claim every view: Interval<View> { not result.views.has(view) }
+
+  File {}
+}
 
 pub fn File.frame(self, page: Page) -> Frame { @cache.get(page) else zero_frame }
 
 // Like `frame`, but remembers that a page table may refer to a hole.
 pub fn File.frame_to_map(edit self, page: Page) -> Frame {
+  claim result == (old self).frame(page) and @cached(page) == result
+  claim every other: Int { other == page or @cached(other) == (old self).cached(other) }
+
   if @cache.get(page) is some(frame) { return frame }
 
   @cache.put(page, zero_frame)
@@ -55,6 +64,20 @@ pub fn File.prepare_write(
   edit frames: Frames,
   page: Page,
 ) -> Frame {
+  proved require @is_sound(id, frames) and page_start(page, frames.page_size) < @size
+  claim @is_sound(id, frames) and spares_others(frames, old frames, id)
+  claim @cached(page) == result and result != zero_frame
+  claim if (old self).frame(page) != zero_frame { result == (old self).frame(page) }
+  claim every other: Int { other == page or @cached(other) == (old self).cached(other) }
+  claim every other: Int {
+    @is_dirty(other) == (other == page or (old self).is_dirty(other))
+  }
+
+  claim every offset: Int { @byte(frames, offset) == (old self).byte(old frames, offset) }
+  claim every offset: Int {
+    @disk_byte(frames, offset) == (old self).disk_byte(old frames, offset)
+  }
+
   if @cache.get(page) is some(frame) and frame != zero_frame {
     if @dirty.get(page) is none {
       @dirty.put(page, frames.duplicate(frame, proof_only(:disk(id, page))))
@@ -69,69 +92,175 @@ pub fn File.prepare_write(
   frame
 }
 
-// Writes back the dirty pages among `pages`, and returns them as ascending runs.
-pub fn File.write_back(edit self, edit frames: Frames, pages: PageRange) -> List<PageRange> {
-  var runs = List<PageRange>()
-  var from = pages.first
-  while @dirty.first_in(from, pages.end) is some((page, outdated)) {
-    frames.release(outdated)
-    add_to_runs(edit runs, page)
-    from = page + 1
+// The first run of dirty pages in first..end.
+pub fn File.first_dirty_run(self, first: Page, end: Page) -> PageRange? {
+  claim every page: Int {
+    if first <= page < (result?.first else end) { not @is_dirty(page) }
   }
 
-  @dirty.remove_in(pages.first, from)
-  runs
-}
+  claim if result is some(run) {
+    first <= run.first < run.end <= end
+      and (every page: Int {
+        if run.first <= page < run.end { @is_dirty(page) }
+      })
+      and (run.end == end or not @is_dirty(run.end))
+  }
 
-fn add_to_runs(edit runs: List<PageRange>, page: Page) {
-  // No page is lost or added, and pages that come in ascending order make runs that can't be
-  // joined.
-  claim if are_apart(old runs) {
-    every other: Int {
-      is_in_runs(runs, other) == (other == page or is_in_runs(old runs, other))
+  (start, _) = try @dirty.first_in(first, end)
+  var next = start + 1
+  while next < end and @dirty.get(next) is not none {
+    invariant start < next <= end
+    invariant every page: Int {
+      if start <= page < next { @is_dirty(page) }
     }
+
+    next += 1
   }
 
-  claim if are_apart(old runs) and (old runs).all(run => run.end <= page) { are_apart(runs) }
+  PageRange { first: start, end: next }
+}
 
-  if edit runs.last() is some(run) and run.end == page {
-    run.end += 1
-  } else {
-    runs.push(PageRange { first: page, end: page + 1 })
+// Writes back the dirty pages among `pages`.
+pub fn File.write_back(edit self, id: ProofOnly<Id<File>>, edit frames: Frames, pages: PageRange) {
+  proved require @is_sound(id, frames)
+  claim @is_sound(id, frames) and spares_others(frames, old frames, id)
+  claim every page: Int {
+    @is_dirty(page) == ((old self).is_dirty(page) and not pages.has(page))
   }
-}
 
-spec fn is_in_runs(runs: [PageRange], page: Int) -> Bool {
-  any run in runs { run.first <= page < run.end }
-}
+  claim every offset: Int { @byte(frames, offset) == (old self).byte(old frames, offset) }
+  claim every offset: Int {
+    @disk_byte(frames, offset)
+      == if pages.has(page_at(offset, frames.page_size)) {
+        (old self).byte(old frames, offset)
+      } else {
+        (old self).disk_byte(old frames, offset)
+      }
+  }
 
-// No run is empty, and there's a gap between each and the next.
-spec fn are_apart(runs: [PageRange]) -> Bool {
-  (every run in runs { run.first < run.end })
-    and every i in 1..runs.size { runs[i - 1].end < runs[i].first }
+  release_pages(edit @dirty, edit frames, pages)
 }
 
 pub fn File.grow_to(edit self, size: Offset) { @size = max(@size, size) }
 
 // Cuts the disk's pages too, or their old bytes would come back when the file grew.
-pub fn File.shrink_to(edit self, edit frames: Frames, size: Offset) {
+pub fn File.shrink_to(edit self, id: ProofOnly<Id<File>>, edit frames: Frames, size: Offset) {
   require size <= @size
+  proved require @is_sound(id, frames)
+  claim @size == size and @is_sound(id, frames) and spares_others(frames, old frames, id)
+  claim every page: Int {
+    is_kept = page_start(page, frames.page_size) < size
+    @is_dirty(page) == (is_kept and (old self).is_dirty(page))
+      and (not is_kept or @cached(page) == (old self).cached(page))
+  }
 
-  cut_pages(edit @cache, edit frames, size)
-  cut_pages(edit @dirty, edit frames, size)
+  claim every offset: Int {
+    @byte(frames, offset) == if offset < size { (old self).byte(old frames, offset) } else { 0 }
+  }
+
+  claim every offset: Int {
+    @disk_byte(frames, offset)
+      == if offset < size { (old self).disk_byte(old frames, offset) } else { 0 }
+  }
+
+  lost = PageRange { first: frames.pages_for(size), end: frames.pages_for(@size) }
+  release_pages(edit @cache, edit frames, lost)
+  release_pages(edit @dirty, edit frames, lost)
+  kept = frames.within_page(size)
+  if kept != 0 {
+    last = frames.page_of(size)
+    if @cache.get(last) is some(frame) { frames.zero_from(frame, kept) }
+    if @dirty.get(last) is some(frame) { frames.zero_from(frame, kept) }
+  }
+
   @size = size
 }
 
-fn cut_pages(edit pages: PageMap<Frame>, edit frames: Frames, size: Offset) {
-  var from = frames.pages_for(size)
-  while pages.first_in(from, Int.max_value()) is some((page, frame)) {
+// Removes some pages from the cache or from the dirty pages, and frees their frames.
+fn release_pages(edit held: PageMap<Frame>, edit frames: Frames, pages: PageRange) {
+  proved require every page: Int {
+    if held.at(page) is some(frame) and frame != zero_frame {
+      frames.holder(frame) is some(holder) and holder.page() == page
+    }
+  }
+
+  claim every page: Int {
+    held.at(page) == if pages.has(page) { none } else { (old held).at(page) }
+  }
+
+  claim every frame: Frame, i: Int { frames.byte(frame, i) == (old frames).byte(frame, i) }
+  claim every frame: Frame {
+    if (old frames).holder(frame) is some(holder) {
+      frames.holder(frame) == holder
+        or (pages.has(holder.page()) and (old held).at(holder.page()) == frame)
+    }
+  }
+
+  var from = pages.first
+  while held.first_in(from, pages.end) is some((page, frame)) {
+    invariant from == pages.first or pages.first < from <= pages.end
+    invariant every other: Frame, i: Int { frames.byte(other, i) == (old frames).byte(other, i) }
+    invariant every other: Frame {
+      if (old frames).holder(other) is some(holder) {
+        frames.holder(other) == holder
+          or (pages.first <= holder.page() < from and held.at(holder.page()) == other)
+      }
+    }
+
     frames.release(frame)
     from = page + 1
   }
 
-  pages.remove_in(frames.pages_for(size), from)
-  within = frames.within_page(size)
-  if within != 0 and pages.get(frames.page_of(size)) is some(frame) {
-    frames.zero_from(frame, within)
+  held.remove_in(pages.first, from)
+}
+
+// The claims above are written in these terms.
+
+pub spec fn PageRange.has(self, page: Int) -> Bool { @first <= page < @end }
+
+pub spec fn File.cached(self, page: Int) -> Frame? { @cache.at(page) }
+
+pub spec fn File.is_dirty(self, page: Int) -> Bool { @dirty.at(page) is not none }
+
+// The byte at an offset, which is 0 past the end.
+pub spec fn File.byte(self, frames: Frames, offset: Int) -> u8 {
+  frame = @cache.at(page_at(offset, frames.page_size)) else zero_frame
+  frames.byte(frame, place_in_page(offset, frames.page_size))
+}
+
+pub spec fn File.disk_byte(self, frames: Frames, offset: Int) -> u8 {
+  frame = @dirty.at(page_at(offset, frames.page_size)) else return @byte(frames, offset)
+  frames.byte(frame, place_in_page(offset, frames.page_size))
+}
+
+// Each of the file's frames is its alone, and it has none past its end. Every byte past its end is
+// zero, so growing a file has nothing to clear.
+pub spec fn File.is_sound(self, id: Id<File>, frames: Frames) -> Bool {
+  (every page: Int {
+    if @cache.at(page) is some(frame) {
+      0 <= page_start(page, frames.page_size) < @size
+        and (frame == zero_frame or frames.holder(frame) == :cache(id, page))
+    }
+  })
+    and (every page: Int {
+      if @dirty.at(page) is some(frame) {
+        (@cache.at(page) else zero_frame) != zero_frame
+          and (frame == zero_frame or frames.holder(frame) == :disk(id, page))
+      }
+    })
+    and every offset: Int {
+      if offset >= @size {
+        @byte(frames, offset) == 0 and @disk_byte(frames, offset) == 0
+      }
+    }
+}
+
+// The frames that aren't this file's have kept their holders and their bytes.
+pub spec fn spares_others(frames: Frames, before: Frames, id: Id<File>) -> Bool {
+  frames.page_size == before.page_size and every frame: Frame {
+    if before.holder(frame) is some(holder) and holder.file() != id {
+      frames.holder(frame) == holder
+        and every i: Int { frames.byte(frame, i) == before.byte(frame, i) }
+    }
   }
 }

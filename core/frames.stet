@@ -16,6 +16,19 @@ pub const zero_frame = Frame(0)
 // keep one holder for each frame, which is how they know that a write to it changes nothing else.
 pub spec type Holder = cache(Id<File>, Int) | disk(Id<File>, Int) | private_copy(Id<Space>, Int)
 
+pub spec fn Holder.page(self) -> Int {
+  match self {
+    :cache(_, page) | :disk(_, page) | :private_copy(_, page) => page
+  }
+}
+
+pub spec fn Holder.file(self) -> Id<File>? {
+  match self {
+    :cache(file, _) | :disk(file, _) => file
+    :private_copy(_, _) => none
+  }
+}
+
 pub type Frames {
   pub readonly page_size: PageSize,
   page_bits: Int where 0 <= it <= 30,
