@@ -144,5 +144,5 @@ fn Machine.link(edit self, space: SpaceId, linked: Region) {
 
 fn Machine.unlink(edit self, space: SpaceId, linked: LinkedRegion) {
   @files.at(linked.region.file).views.remove(linked.region.file_first, linked.link)
-  @spaces.at(space.id).remove_region(linked.region.first)
+  @spaces.at(space.id).remove_region(linked)
 }

@@ -23,7 +23,11 @@ pub fn IntervalTree.new() -> IntervalTree<T> {
   IntervalTree { root: none }
 }
 
-pub fn IntervalTree.is_empty(self) -> Bool { @root is none }
+pub fn IntervalTree.is_empty(self) -> Bool {
+  claim result == every other: Interval<T> { not @has(other) }
+
+  @root is none
+}
 
 // Adds an interval, in place of any that has the same start and id.
 pub fn IntervalTree.add(edit self, interval: Interval<T>) {

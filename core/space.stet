@@ -22,16 +22,35 @@ pub fn Entry.is_private_copy(self, holder: Region) -> Bool {
 // Regions never overlap, and each is stored under its first page. A page only has an entry while
 // it's in a region and within that region's file, so an access that finds one needs no other test.
 pub type Space { regions: SortedMap<Page, LinkedRegion>, pub entries: PageMap<Entry> }
+  claim are_apart(@regions)
 
-pub fn Space.new() -> Space { Space { regions: SortedMap.new(), entries: PageMap.new() } }
+pub fn Space.new() -> Space {
+  claim every page: Int {
+    result.linked_at(page) is none and result.entries.at(page) is none
+  }
+
+  Space { regions: SortedMap.new(), entries: PageMap.new() }
+}
 
 pub fn Space.region_at(self, page: Page) -> Region? {
+  claim result == @linked_at(page)?.region
+
   nearest = (try @last_region_from(page)).region
   if page < nearest.end { nearest } else { none }
 }
 
 // The last region that has a page among `pages`.
 pub fn Space.last_region_in(self, pages: PageRange) -> LinkedRegion? {
+  claim if result is some(linked) {
+    @linked_at(linked.region.first) == linked
+      and @linked_at(max(linked.region.first, pages.first)) == linked
+      and max(linked.region.first, pages.first) < pages.end
+  } else {
+    every page: Int {
+      if pages.has(page) { @linked_at(page) is none }
+    }
+  }
+
   if pages.first >= pages.end { return none }
 
   nearest = try @last_region_from(pages.end - 1)
@@ -40,6 +59,16 @@ pub fn Space.last_region_in(self, pages: PageRange) -> LinkedRegion? {
 
 // The last region that starts at or before a page.
 fn Space.last_region_from(self, page: Page) -> LinkedRegion? {
+  claim if result is some(linked) {
+    linked.region.first <= page and @regions.get(linked.region.first) == linked
+  }
+
+  claim every first: Page {
+    if first <= page and @regions.has(first) {
+      result is some(linked) and first <= linked.region.first
+    }
+  }
+
   for entry in @regions.iter().at_most(page).descending() { return entry.value }
   none
 }
@@ -52,7 +81,92 @@ pub fn Space.parts_in(self, pages: PageRange) -> List<Region> {
 }
 
 pub fn Space.add_region(edit self, linked: LinkedRegion) {
+  proved require every page: Int {
+    if linked.region.has(page) { @linked_at(page) is none }
+  }
+
+  claim every page: Int {
+    @linked_at(page) == if linked.region.has(page) { linked } else { (old self).linked_at(page) }
+  }
+
+  prove every first: Page {
+    if @regions.get(first) is some(other) {
+      other.region.end <= linked.region.first or linked.region.end <= first
+    }
+  } by {
+    stored_region_is_found(@regions, first, max(first, linked.region.first))
+  }
+
   _ = @regions.put(linked.region.first, linked)
+  prove are_apart(@regions)
 }
 
-pub fn Space.remove_region(edit self, first: Page) { _ = @regions.remove(first) }
+pub fn Space.remove_region(edit self, linked: LinkedRegion) {
+  proved require @linked_at(linked.region.first) == linked
+  claim every page: Int {
+    @linked_at(page) == if linked.region.has(page) { none } else { (old self).linked_at(page) }
+  }
+
+  _ = @regions.remove(linked.region.first)
+  prove are_apart(@regions)
+}
+
+// The claims above are written in these terms.
+
+// The region that a page is in.
+pub spec fn Space.linked_at(self, page: Int) -> LinkedRegion? { region_with(@regions, page) }
+
+pub spec fn region_with(regions: SortedMap<Page, LinkedRegion>, page: Int) -> LinkedRegion? {
+  opaque
+
+  claim if result is some(linked) { linked.region.has(page) }
+
+  regions.entries().first_where(entry => entry.value.region.has(page))?.value
+}
+
+spec fn are_apart(regions: SortedMap<Page, LinkedRegion>) -> Bool {
+  opaque
+  regions.is_valid()
+    and (every first: Page {
+      if regions.get(first) is some(linked) { linked.region.first == first }
+    })
+    and every a: Page, b: Page {
+      if a < b and regions.get(a) is some(linked) and regions.has(b) { linked.region.end <= b }
+    }
+}
+
+proof fn found_region_is_stored(regions: SortedMap<Page, LinkedRegion>, page: Int) {
+  about region_with(regions, page)
+
+  require are_apart(regions)
+
+  claim if region_with(regions, page) is some(linked) { regions.get(linked.region.first) == linked }
+
+  unfold region_with(regions, page)
+}
+
+proof fn stored_region_is_found(regions: SortedMap<Page, LinkedRegion>, first: Page, page: Int) {
+  require are_apart(regions)
+  claim if regions.get(first) is some(linked) and linked.region.has(page) {
+    region_with(regions, page) == linked
+  }
+
+  unfold region_with(regions, page)
+  if regions.get(first) is some(linked) and linked.region.has(page) {
+    prove region_with(regions, page) is not none
+  }
+}
+
+proof fn regions_are_found(regions: SortedMap<Page, LinkedRegion>) {
+  about are_apart(regions)
+
+  require are_apart(regions)
+
+  claim every first: Page, page: Int {
+    if regions.get(first) is some(linked) and linked.region.has(page) {
+      region_with(regions, page) == linked
+    }
+  } by {
+    stored_region_is_found(regions, first, page)
+  }
+}
