@@ -2,14 +2,13 @@
 
 pub module
 
-part access, entries, mappings
+part access, agreement, entries, mappings, meaning
 
 import idmap { Id, IdMap }
 import ./core/file { File, PageRange, View, all_pages }
 import ./core/frames { Frame, Frames, each_piece, zero_frame }
-import ./core/intervals { Interval }
 import ./core/page_map { Page }
-import ./core/paging { page_at, page_start, place_in_page }
+import ./core/paging { page_at, page_start, place_in_page, touches }
 import ./core/region { Region }
 import ./core/space { Entry, LinkedRegion, Space }
 
@@ -54,9 +53,12 @@ pub type Machine {
   memory: Frames,
   files: IdMap<File> = IdMap.new(),
   spaces: IdMap<Space> = IdMap.new(),
-  next_link: Int = 0,
   pub readonly counts: Counts = Counts {},
 }
+  claim files_are_sound(@memory, @files)
+  claim views_match_regions(@files, @spaces)
+  claim regions_fit(@memory.page_size, @spaces)
+  claim entries_are_right(@memory, @files, @spaces)
 
 pub fn Machine.new(page_size: PageSize = 4096) -> Machine {
   Machine { memory: Frames.new(page_size) }
@@ -77,7 +79,7 @@ pub fn Machine.remove_file(edit self, file: FileId) {
 
 fn Machine.free_if_unused(edit self, file: Id<File>) {
   edit target = @files.at(file)
-  if not target.is_removed or not target.views.is_empty() { return }
+  if not target.is_removed or target.is_mapped() { return }
 
   target.shrink_to(proof_only(file), edit @memory, 0)
   _ = @files.remove(file)

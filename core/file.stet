@@ -28,16 +28,63 @@ pub type File {
   cache: PageMap<Frame> = PageMap.new(),
   // What the disk still holds for each dirty page.
   dirty: PageMap<Frame> = PageMap.new(),
-  pub views: IntervalTree<View> = IntervalTree.new(),  // By the pages of the file that each shows.
+  views: IntervalTree<View> = IntervalTree.new(),  // By the pages of the file that each shows.
+  next_link: Int = 0,
   pub is_removed: Bool = false,
 }
+  claim are_linked_once(@views, @next_link)
 
 pub fn File.new() -> File {
   claim result.size == 0 and not result.is_removed
   claim every page: Int { result.cached(page) is none and not result.is_dirty(page) }
-  claim every view: Interval<View> { not result.views.has(view) }
+  claim every view: View, link: Int { not result.has_view(view, link) }
 
   File {}
+}
+
+// Records a place where the file is mapped, and returns the link by which to remove it.
+pub fn File.add_view(edit self, view: View) -> Int {
+  claim every other: View, link: Int {
+    @has_view(other, link)
+      == ((old self).has_view(other, link) or (other == view and link == result))
+  }
+
+  link = @next_link
+  shown = view.region.file_pages()
+  @views.add(Interval { first: shown.first, end: shown.end, id: link, value: view })
+  @next_link += 1
+  link
+}
+
+pub fn File.remove_view(edit self, view: View, link: Int) {
+  proved require @has_view(view, link)
+  claim every other: View, other_link: Int {
+    @has_view(other, other_link)
+      == ((old self).has_view(other, other_link) and not (other == view and other_link == link))
+  }
+
+  @views.remove(view.region.file_first, link)
+}
+
+pub fn File.is_mapped(self) -> Bool {
+  claim result or every view: View, link: Int { not @has_view(view, link) }
+
+  not @views.is_empty()
+}
+
+// The places that show any of these pages, in order of offset.
+pub fn File.views_of(self, pages: PageRange) -> List<View> {
+  claim every view in result {
+    view.region.shows_any(pages) and any link: Int { @has_view(view, link) }
+  }
+
+  claim every view: View, link: Int {
+    if @has_view(view, link) and view.region.shows_any(pages) { result.has(view) }
+  }
+
+  found = @views.overlapping(pages.first, pages.end)
+  prove every each in found { @has_view(each.value, each.id) }
+  found.map(each => each.value)
 }
 
 pub fn File.frame(self, page: Page) -> Frame { @cache.get(page) else zero_frame }
@@ -217,6 +264,40 @@ fn release_pages(edit held: PageMap<Frame>, edit frames: Frames, pages: PageRang
 // The claims above are written in these terms.
 
 pub spec fn PageRange.has(self, page: Int) -> Bool { @first <= page < @end }
+
+pub spec fn File.has_view(self, view: View, link: Int) -> Bool { is_in_tree(@views, view, link) }
+
+pub spec fn is_in_tree(views: IntervalTree<View>, view: View, link: Int) -> Bool {
+  opaque
+  Int.min_value() <= link <= Int.max_value() and views.has(Interval {
+    first: view.region.file_first,
+    end: view.region.shown_page(view.region.end),
+    id: link,
+    value: view,
+  })
+}
+
+// Each interval is the pages that its view shows, and has a link of its own.
+spec fn are_linked_once(views: IntervalTree<View>, next_link: Int) -> Bool {
+  opaque
+  (every each: Interval<View> {
+    if views.has(each) {
+      each.id < next_link
+        and each.first == each.value.region.file_first
+        and each.end == each.value.region.shown_page(each.value.region.end)
+    }
+  })
+    and every a: Interval<View>, b: Interval<View> {
+      if views.has(a) and views.has(b) and a.id == b.id { identical(a, b) }
+    }
+}
+
+pub spec fn File.is_same_but_views(self, other: File) -> Bool {
+  @size == other.size
+    and @is_removed == other.is_removed
+    and identical(@cache, other.cache)
+    and identical(@dirty, other.dirty)
+}
 
 pub spec fn File.cached(self, page: Int) -> Frame? { @cache.at(page) }
 

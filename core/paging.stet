@@ -27,6 +27,11 @@ pub spec fn place_in_page(position: Int, page_size: PageSize) -> Int {
   position - page_start(page_at(position, page_size), page_size)
 }
 
+// Whether any of the bytes first..end is in a page.
+pub spec fn touches(first: Int, end: Int, page: Int, page_size: PageSize) -> Bool {
+  max(first, page_start(page, page_size)) < min(end, page_start(page, page_size) + page_size)
+}
+
 pub proof fn pages_are_in_order(a: Int, b: Int, page_size: PageSize) {
   about page_start(a, page_size), page_start(b, page_size)
   claim if a < b {

@@ -3,6 +3,7 @@
 import idmap { Id }
 import ./file { File, PageRange }
 import ./page_map { Page }
+import ./paging { PageSize, page_start }
 
 pub type Sharing = shared | private
 
@@ -14,12 +15,28 @@ pub data Region {
   file_first: Page,
   sharing: Sharing,
   is_writable: Bool,
-} where first < end
+} where first < end and file_first + (end - first) <= Int.max_value()
 
 pub spec fn Region.has(self, page: Int) -> Bool { @first <= page < @end }
 
 // The file's page that's shown at one of the region's.
-pub fn Region.file_page(self, page: Page) -> Page { @file_first + (page - @first) }
+pub spec fn Region.shown_page(self, page: Int) -> Int { @file_first + page - @first }
+
+pub spec fn Region.shows_any(self, file_pages: PageRange) -> Bool {
+  max(@file_first, file_pages.first) < min(@shown_page(@end), file_pages.end)
+}
+
+// Whether the region's addresses, and the offsets that they show, are all Ints.
+pub spec fn Region.fits(self, page_size: PageSize) -> Bool {
+  page_start(@end, page_size) <= Int.max_value()
+    and page_start(@shown_page(@end), page_size) <= Int.max_value()
+}
+
+pub fn Region.file_page(self, page: Page) -> Page {
+  claim result == @shown_page(page)
+
+  @file_first + (page - @first)
+}
 
 // The file's pages that the region shows.
 pub fn Region.file_pages(self) -> PageRange {

@@ -1,0 +1,89 @@
+// What holds of every Machine between calls. Files, regions, trees and page tables each have a part
+// of the truth, and this says that they agree. None of it is built.
+
+part of filemap
+
+// Each file's frames are its own.
+spec fn files_are_sound(memory: Frames, files: IdMap<File>) -> Bool {
+  every id: Id<File> {
+    if files.get(id) is some(file) { file.is_sound(id, memory) }
+  }
+}
+
+// A file's tree has just the regions that show that file, in every space.
+spec fn views_match_regions(files: IdMap<File>, spaces: IdMap<Space>) -> Bool {
+  (every space: Id<Space>, page: Int {
+    if linked_at(spaces, space, page) is some(linked) {
+      has_view(files, linked.region.file, View { space, region: linked.region }, linked.link)
+    }
+  })
+    and every file: Id<File>, view: View, link: Int {
+      if has_view(files, file, view, link) {
+        view.region.file == file and every page: Int {
+          if view.region.has(page) {
+            linked_at(spaces, view.space, page) == LinkedRegion { region: view.region, link }
+          }
+        }
+      }
+    }
+}
+
+// Each mapped address, and the offset that it shows, is an Int.
+spec fn regions_fit(page_size: PageSize, spaces: IdMap<Space>) -> Bool {
+  every space: Id<Space>, page: Int {
+    if linked_at(spaces, space, page) is some(linked) { linked.region.fits(page_size) }
+  }
+}
+
+// No page table entry is stale.
+spec fn entries_are_right(memory: Frames, files: IdMap<File>, spaces: IdMap<Space>) -> Bool {
+  every space: Id<Space>, page: Int {
+    if entry_at(spaces, space, page) is some(entry) {
+      linked_at(spaces, space, page) is some(linked)
+        and is_right(entry, space, page, linked.region, memory, files)
+    }
+  }
+}
+
+// An entry's page is in its file. It has a frame of its own, or else the file's. It only lets a
+// store into the file's frame if that's dirty already, and never past the file's end.
+spec fn is_right(
+  entry: Entry,
+  space: Id<Space>,
+  page: Int,
+  holder: Region,
+  memory: Frames,
+  files: IdMap<File>,
+) -> Bool {
+  file = files.get(holder.file) else return false
+  file_page = holder.shown_page(page)
+  start = page_start(file_page, memory.page_size)
+  if start >= file.size or (entry.storable > 0 and not holder.is_writable) { return false }
+
+  if entry.is_private_copy(holder) {
+    memory.holder(entry.frame) == :private_copy(space, page) and entry.storable == memory.page_size
+  } else {
+    file.cached(file_page) == entry.frame
+      and (entry.storable == 0
+        or (file.is_dirty(file_page)
+          and entry.storable <= min(memory.page_size, file.size - start)))
+  }
+}
+
+spec fn Machine.is_mapped(self, view: View) -> Bool {
+  every page: Int {
+    if view.region.has(page) { linked_at(@spaces, view.space, page)?.region == view.region }
+  }
+}
+
+spec fn linked_at(spaces: IdMap<Space>, space: Id<Space>, page: Int) -> LinkedRegion? {
+  (try spaces.get(space)).linked_at(page)
+}
+
+spec fn entry_at(spaces: IdMap<Space>, space: Id<Space>, page: Int) -> Entry? {
+  (try spaces.get(space)).entries.at(page)
+}
+
+spec fn has_view(files: IdMap<File>, file: Id<File>, view: View, link: Int) -> Bool {
+  files.get(file) is some(found) and found.has_view(view, link)
+}

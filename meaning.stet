@@ -1,0 +1,143 @@
+// What a Machine's state means to a caller. Its calls' claims are written in these terms, which
+// leave out frames, trees and page tables. None of it is built.
+
+part of filemap
+
+// One of a file's bytes.
+spec data Place { file: Id<File>, offset: Int }
+
+// What's mapped at one page of a space.
+spec data Slot { file: Id<File>, file_page: Int, sharing: Sharing, is_writable: Bool }
+
+// A file's size, or none if it's gone.
+spec fn Machine.size_of(self, file: Id<File>) -> Int? { (try @files.get(file)).size }
+
+// The byte that a read gets. It's 0 past the file's end.
+spec fn Machine.byte_of(self, file: Id<File>, offset: Int) -> u8 {
+  found = @files.get(file) else return 0
+  found.byte(@memory, offset)
+}
+
+spec fn Machine.disk_byte_of(self, file: Id<File>, offset: Int) -> u8 {
+  found = @files.get(file) else return 0
+  found.disk_byte(@memory, offset)
+}
+
+spec fn Machine.is_dirty(self, file: Id<File>, page: Int) -> Bool {
+  @files.get(file) is some(found) and found.is_dirty(page)
+}
+
+spec fn Machine.slot_at(self, space: Id<Space>, page: Int) -> Slot? {
+  holder = (try linked_at(@spaces, space, page)).region
+  Slot {
+    file: holder.file,
+    file_page: holder.shown_page(page),
+    sharing: holder.sharing,
+    is_writable: holder.is_writable,
+  }
+}
+
+// The byte of a file that's mapped at an address.
+spec fn Machine.place_at(self, space: Id<Space>, address: Int) -> Place? {
+  slot = try @slot_at(space, page_at(address, @memory.page_size))
+  Place {
+    file: slot.file,
+    offset: page_start(slot.file_page, @memory.page_size)
+      + place_in_page(address, @memory.page_size),
+  }
+}
+
+spec fn Machine.sharing_at(self, space: Id<Space>, address: Int) -> Sharing? {
+  (try @slot_at(space, page_at(address, @memory.page_size))).sharing
+}
+
+// The byte at an address, if it's in a private mapping that has its own copy of the page.
+spec fn Machine.own_byte(self, space: Id<Space>, address: Int) -> u8? {
+  entry = try entry_at(@spaces, space, page_at(address, @memory.page_size))
+  if @sharing_at(space, address) != :private or entry.storable == 0 { return none }
+  @memory.byte(entry.frame, place_in_page(address, @memory.page_size))
+}
+
+// The byte that a load gets: the file's, unless there's a private copy.
+spec fn Machine.seen(self, space: Id<Space>, address: Int) -> u8 {
+  place = @place_at(space, address) else return 0
+  @own_byte(space, address) else @byte_of(place.file, place.offset)
+}
+
+// Why a page can't be touched, or none if it can.
+spec fn Machine.fault_in(self, space: Id<Space>, page: Int, access: Access) -> FaultKind? {
+  slot = @slot_at(space, page) else return :unmapped
+  if access == :store and not slot.is_writable { return :read_only }
+  if page_start(slot.file_page, @memory.page_size) >= (@size_of(slot.file) else 0) {
+    return :beyond_end
+  }
+
+  none
+}
+
+// Whether every address in first..end can be touched.
+spec fn Machine.allows(self, space: Id<Space>, first: Int, end: Int, access: Access) -> Bool {
+  first >= end
+    or (end <= Int.max_value() and every page: Int {
+      if touches(first, end, page, @memory.page_size) { @fault_in(space, page, access) is none }
+    })
+}
+
+// Whether a fault names the first address in first..end that can't be touched, and says why.
+spec fn Machine.is_first_fault(
+  self,
+  fault: Fault,
+  space: Id<Space>,
+  first: Int,
+  end: Int,
+  access: Access,
+) -> Bool {
+  first <= fault.address < end
+    and @fault_in(space, page_at(fault.address, @memory.page_size), access) == fault.kind
+    and @allows(space, first, fault.address, access)
+}
+
+// These say what a call leaves alone.
+
+spec fn same_mappings(now: Machine, before: Machine) -> Bool {
+  now.memory.page_size == before.memory.page_size
+    and (every space: Id<Space> { now.spaces.has(space) == before.spaces.has(space) })
+    and every space: Id<Space>, page: Int {
+      linked_at(now.spaces, space, page) == linked_at(before.spaces, space, page)
+    }
+}
+
+spec fn same_sizes(now: Machine, before: Machine) -> Bool {
+  every file: Id<File> { now.size_of(file) == before.size_of(file) }
+}
+
+spec fn same_bytes(now: Machine, before: Machine) -> Bool {
+  every file: Id<File>, offset: Int { now.byte_of(file, offset) == before.byte_of(file, offset) }
+}
+
+spec fn same_disks(now: Machine, before: Machine) -> Bool {
+  every file: Id<File>, offset: Int {
+    now.disk_byte_of(file, offset) == before.disk_byte_of(file, offset)
+  }
+}
+
+spec fn same_dirty_pages(now: Machine, before: Machine) -> Bool {
+  every file: Id<File>, page: Int { now.is_dirty(file, page) == before.is_dirty(file, page) }
+}
+
+spec fn same_copies(now: Machine, before: Machine) -> Bool {
+  every space: Id<Space>, address: Int {
+    now.own_byte(space, address) == before.own_byte(space, address)
+  }
+}
+
+spec fn same_files(now: Machine, before: Machine) -> Bool {
+  same_sizes(now, before)
+    and same_bytes(now, before)
+    and same_disks(now, before)
+    and same_dirty_pages(now, before)
+}
+
+spec fn looks_same(now: Machine, before: Machine) -> Bool {
+  same_files(now, before) and same_mappings(now, before) and same_copies(now, before)
+}
