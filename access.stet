@@ -20,7 +20,20 @@ type Access = load | store
 
 // Returns the bytes at an address. They may cross pages and mappings.
 pub fn Machine.load(edit self, space: SpaceId, address: Int, size: Size) -> List<u8> fails Fault {
+  spec end = address + size
+
+  claim succeeds == (old self).allows(space.id, address, end, :load)
+  claim if fails fault {
+    (old self).is_first_fault(fault, space.id, address, end, :load)
+  }
+
   claim if fails { identical(self, old self) }
+  claim if succeeds {
+    result.size == size
+      and every i, byte in result { byte == (old self).seen(space.id, address + i) }
+  }
+
+  claim looks_same(self, old self)
 
   // A wild size has to fault before memory is allocated for it.
   if size > @page_size() { @check_access(space, address, size, :load) }
@@ -33,7 +46,19 @@ pub fn Machine.load(edit self, space: SpaceId, address: Int, size: Size) -> List
 // Like `load`, but fills `buffer`, and so allocates nothing once the page has been touched.
 pub inline fn Machine.load_into(edit self, space: SpaceId, address: Int, edit buffer: [u8])
     fails Fault {
+  spec end = address + old buffer.size
+
+  claim succeeds == (old self).allows(space.id, address, end, :load)
+  claim if fails fault {
+    (old self).is_first_fault(fault, space.id, address, end, :load)
+  }
+
   claim if fails { identical(self, old self) and buffer == old buffer }
+  claim if succeeds {
+    every i, byte in buffer { byte == (old self).seen(space.id, address + i) }
+  }
+
+  claim looks_same(self, old self)
 
   within = @memory.within_page(address)
   if @entry(space, @memory.page_of(address)) is some(entry)
@@ -45,13 +70,49 @@ pub inline fn Machine.load_into(edit self, space: SpaceId, address: Int, edit bu
 }
 
 fn Machine.load_pages(edit self, space: SpaceId, address: Int, edit buffer: [u8]) {
+  spec end = address + old buffer.size
+
+  claim succeeds == (old self).allows(space.id, address, end, :load)
+  claim if fails fault {
+    (old self).is_first_fault(fault, space.id, address, end, :load)
+  }
+
+  claim if fails { identical(self, old self) and buffer == old buffer }
+  claim if succeeds {
+    every i, byte in buffer { byte == (old self).seen(space.id, address + i) }
+  }
+
+  claim looks_same(self, old self)
+
   if buffer.is_empty() { return }
 
   @check_access(space, address, buffer.size, :load)
-  each_piece(@page_size(), address, buffer.size, (page, within, from, to) => {
-    entry = @entry(space, page) else { @fill_for_load(space, page) }
-    @memory.read(entry.frame, within, edit buffer[from..to])
-  })
+  var done = 0
+  while done < buffer.size {
+    invariant 0 <= done <= buffer.size and looks_same(self, old self)
+    invariant every i in 0..done { buffer[i] == (old self).seen(space.id, address + i) }
+
+    size = @memory.piece_at(address + done, buffer.size - done).size
+    spec before = self
+    prove every at: Int { @seen(space.id, at) == (old self).seen(space.id, at) } by {
+      same_is_seen(self, old self, space.id, at)
+    }
+
+    @load_in_page(space, address + done, edit buffer[done..done + size])
+    prove every i in done..done + size { buffer[i] == before.seen(space.id, address + i) }
+    done += size
+  }
+}
+
+fn Machine.load_in_page(edit self, space: SpaceId, address: Int, edit buffer: [u8]) {
+  proved require place_in_page(address, @memory.page_size) + buffer.size <= @memory.page_size
+  proved require @fault_in(space.id, page_at(address, @memory.page_size), :load) is none
+  claim every i, byte in buffer { byte == (old self).seen(space.id, address + i) }
+  claim looks_same(self, old self)
+
+  page = @memory.page_of(address)
+  entry = @entry(space, page) else { @fill_for_load(space, page) }
+  @memory.read(entry.frame, @memory.within_page(address), edit buffer)
 }
 
 // Stores bytes at an address. They may cross pages and mappings. A store never changes a file's
@@ -83,21 +144,40 @@ inline fn Machine.store_directly(
 
 fn Machine.store_pages(edit self, space: SpaceId, address: Int, bytes: [u8]) {
   @check_access(space, address, bytes.size, :store)
-  each_piece(@page_size(), address, bytes.size, (page, within, from, to) => {
-    piece = bytes[from..to]
-    if not @store_directly(space, page, within, piece)
-        and @fill_for_store(space, page, within) is some(entry) {
-      @memory.write(entry.frame, within, piece.first_items(Int(entry.storable) - within))
-    }
-  })
+  var done = 0
+  while done < bytes.size {
+    size = @memory.piece_at(address + done, bytes.size - done).size
+    @store_in_page(space, address + done, bytes[done..done + size])
+    done += size
+  }
+}
+
+fn Machine.store_in_page(edit self, space: SpaceId, address: Int, bytes: [u8]) {
+  (page, within) = (@memory.page_of(address), @memory.within_page(address))
+  if not @store_directly(space, page, within, bytes)
+      and @fill_for_store(space, page, within) is some(entry) {
+    @memory.write(entry.frame, within, bytes.first_items(Int(entry.storable) - within))
+  }
 }
 
 // Fails with the first fault that an access would meet. It takes a step for each region.
 fn Machine.check_access(self, space: SpaceId, address: Int, size: Size, access: Access) {
+  proved require size > 0
+  claim succeeds == @allows(space.id, address, address + size, access)
+  claim if fails fault {
+    @is_first_fault(fault, space.id, address, address + size, access)
+  }
+
+  prove if address < 0 {
+    @fault_in(space.id, page_at(address, @memory.page_size), access) == :unmapped
+  }
+
   if address < 0 { fail Fault { address, kind: :unmapped } }
 
   var at = address
   while at - address < size {
+    invariant at >= address and @allows(space.id, address, at, access)
+
     page = @memory.page_of(at)
     touched = @spaces.at(space.id).region_at(page) else fail Fault { address: at, kind: :unmapped }
     if access == :store and not touched.is_writable { fail Fault { address: at, kind: :read_only } }
@@ -105,6 +185,6 @@ fn Machine.check_access(self, space: SpaceId, address: Int, size: Size, access: 
     in_file = PageRange { first: 0, end: @memory.pages_for(@files.at(touched.file).size) }
     backed = touched.pages_showing(in_file)
     if page >= backed.end { fail Fault { address: at, kind: :beyond_end } }
-    at = backed.end * @page_size()
+    at = @memory.start_of(backed.end)
   }
 }

@@ -6,7 +6,7 @@ part access, agreement, entries, mappings, meaning
 
 import idmap { Id, IdMap }
 import ./core/file { File, PageRange, View, all_pages }
-import ./core/frames { Frame, Frames, each_piece, zero_frame }
+import ./core/frames { Frame, Frames, zero_frame }
 import ./core/page_map { Page }
 import ./core/paging { page_at, page_start, place_in_page, touches }
 import ./core/region { Region }
@@ -85,10 +85,20 @@ fn Machine.free_if_unused(edit self, file: Id<File>) {
   _ = @files.remove(file)
 }
 
-pub fn Machine.file_size(self, file: FileId) -> Int { @files.at(file.id).size }
+pub fn Machine.file_size(self, file: FileId) -> Int {
+  claim result == @size_of(file.id)
+
+  @files.at(file.id).size
+}
 
 // Returns up to `count` bytes. There are fewer only where the file ends.
 pub fn Machine.read(self, file: FileId, offset: Int, count: Int) -> List<u8> fails Refusal {
+  claim fails == (offset < 0 or count < 0)
+  claim if succeeds { result.size == (@file_size(file) - offset).clamp(0, count) }
+  claim if succeeds {
+    every i, byte in result { byte == @byte_of(file.id, offset + i) }
+  }
+
   var bytes = List.filled(@readable_count(file, offset, count), u8(0))
   _ = @read_into(file, offset, edit bytes)
   bytes
@@ -96,11 +106,25 @@ pub fn Machine.read(self, file: FileId, offset: Int, count: Int) -> List<u8> fai
 
 // Like `read`, but fills the start of `buffer`, and returns how many bytes that took.
 pub fn Machine.read_into(self, file: FileId, offset: Int, edit buffer: [u8]) -> Int fails Refusal {
+  claim fails == (offset < 0)
+  claim if succeeds { result == (@file_size(file) - offset).clamp(0, buffer.size) }
+  claim every i, byte in buffer {
+    byte == if succeeds and i < result { @byte_of(file.id, offset + i) } else { (old buffer)[i] }
+  }
+
   count = @readable_count(file, offset, buffer.size)
   source = @files.at(file.id)
-  each_piece(@page_size(), offset, count, (page, within, from, to) => {
-    @memory.read(source.frame(page), within, edit buffer[from..to])
-  })
+  var done = 0
+  while done < count {
+    invariant 0 <= done <= count
+    invariant every i, byte in buffer {
+      byte == if i < done { @byte_of(file.id, offset + i) } else { (old buffer)[i] }
+    }
+
+    piece = @memory.piece_at(offset + done, count - done)
+    @memory.read(source.frame(piece.page), piece.within, edit buffer[done..done + piece.size])
+    done += piece.size
+  }
 
   count
 }
@@ -108,11 +132,22 @@ pub fn Machine.read_into(self, file: FileId, offset: Int, edit buffer: [u8]) -> 
 // Like `read`, but returns what's on the disk, which is what a power cut would leave. Bytes get
 // there when they're flushed, and a change of size gets there at once.
 pub fn Machine.read_disk(self, file: FileId, offset: Int, count: Int) -> List<u8> fails Refusal {
-  var bytes = List.filled(@readable_count(file, offset, count), u8(0))
+  claim fails == (offset < 0 or count < 0)
+  claim if succeeds { result.size == (@file_size(file) - offset).clamp(0, count) }
+  claim if succeeds {
+    every i, byte in result { byte == @disk_byte_of(file.id, offset + i) }
+  }
+
+  var bytes = List.filled(@readable_count(file, offset, count), u8(0)), done = 0
   source = @files.at(file.id)
-  each_piece(@page_size(), offset, bytes.size, (page, within, from, to) => {
-    @memory.read(source.disk_frame(page), within, edit bytes[from..to])
-  })
+  while done < bytes.size {
+    invariant 0 <= done <= bytes.size
+    invariant every i in 0..done { bytes[i] == @disk_byte_of(file.id, offset + i) }
+
+    piece = @memory.piece_at(offset + done, bytes.size - done)
+    @memory.read(source.disk_frame(piece.page), piece.within, edit bytes[done..done + piece.size])
+    done += piece.size
+  }
 
   bytes
 }
@@ -131,10 +166,13 @@ pub fn Machine.write(edit self, file: FileId, offset: Int, bytes: [u8]) fails Re
   if bytes.is_empty() { return }
 
   @files.at(file.id).grow_to(end)
-  each_piece(@memory.page_size, offset, bytes.size, (page, within, from, to) => {
-    frame = @dirty_frame(file.id, page)
-    @memory.write(frame, within, bytes[from..to])
-  })
+  var done = 0
+  while done < bytes.size {
+    piece = @memory.piece_at(offset + done, bytes.size - done)
+    frame = @dirty_frame(file.id, piece.page)
+    @memory.write(frame, piece.within, bytes[done..done + piece.size])
+    done += piece.size
+  }
 }
 
 // Shortens a file, or extends it with zeros, as ftruncate does.
