@@ -76,6 +76,26 @@ spec fn Machine.is_mapped(self, view: View) -> Bool {
   }
 }
 
+// Whether a space's page shows one of these pages of a file.
+spec fn Machine.shows(self, space: Id<Space>, page: Int, file: Id<File>, pages: PageRange) -> Bool {
+  linked_at(@spaces, space, page) is some(linked)
+    and linked.region.file == file
+    and pages.has(linked.region.shown_page(page))
+}
+
+// Whether a space's page shows one of these pages through one of these views.
+spec fn Machine.is_reached(
+  self,
+  views: [View],
+  space: Id<Space>,
+  page: Int,
+  pages: PageRange,
+) -> Bool {
+  linked_at(@spaces, space, page) is some(linked)
+    and pages.has(linked.region.shown_page(page))
+    and any view in views { view.space == space and view.region == linked.region }
+}
+
 spec fn linked_at(spaces: IdMap<Space>, space: Id<Space>, page: Int) -> LinkedRegion? {
   (try spaces.get(space)).linked_at(page)
 }

@@ -5,7 +5,7 @@ pub module
 part access, agreement, entries, mappings, meaning
 
 import idmap { Id, IdMap }
-import ./core/file { File, PageRange, View, all_pages }
+import ./core/file { File, Offset, PageRange, View, all_pages }
 import ./core/frames { Frame, Frames, zero_frame }
 import ./core/page_map { Page }
 import ./core/paging { page_at, page_start, place_in_page, touches }
@@ -161,18 +161,60 @@ fn Machine.readable_count(self, file: FileId, offset: Int, count: Int) -> Int {
 pub fn Machine.write(edit self, file: FileId, offset: Int, bytes: [u8]) fails Refusal {
   claim fails == (offset < 0 or offset + bytes.size > Int.max_value())
   claim if fails { identical(self, old self) }
+  claim if succeeds { has_written(self, old self, file.id, offset, bytes) }
+  claim if succeeds and not bytes.is_empty() {
+    @size_of(file.id) == max((old self).file_size(file), offset + bytes.size)
+  }
+
+  claim every other: Id<File> {
+    (other == file.id and not bytes.is_empty()) or @size_of(other) == (old self).size_of(other)
+  }
+
+  claim same_disks(self, old self), same_mappings(self, old self), same_copies(self, old self)
 
   end = range_end(offset, bytes.size)
   if bytes.is_empty() { return }
 
-  @files.at(file.id).grow_to(end)
+  @grow(file.id, end)
+  spec grown = self
   var done = 0
   while done < bytes.size {
-    piece = @memory.piece_at(offset + done, bytes.size - done)
-    frame = @dirty_frame(file.id, piece.page)
-    @memory.write(frame, piece.within, bytes[done..done + piece.size])
-    done += piece.size
+    invariant 0 <= done <= bytes.size and has_written(self, grown, file.id, offset, bytes[..done])
+    invariant same_sizes(self, grown),
+      same_disks(self, grown),
+      same_mappings(self, grown),
+      same_copies(self, grown)
+
+    size = @memory.piece_at(offset + done, bytes.size - done).size
+    @write_in_page(file.id, offset + done, bytes[done..done + size])
+    done += size
   }
+}
+
+fn Machine.write_in_page(edit self, file: Id<File>, offset: Offset, bytes: [u8]) {
+  proved require 0 < bytes.size <= @memory.page_size - place_in_page(offset, @memory.page_size)
+  proved require @size_of(file) is some(size) and offset + bytes.size <= size
+  claim has_written(self, old self, file, offset, bytes)
+  claim same_sizes(self, old self),
+    same_disks(self, old self),
+    same_mappings(self, old self),
+    same_copies(self, old self)
+
+  frame = @dirty_frame(file, @memory.page_of(offset))
+  @memory.write(frame, @memory.within_page(offset), bytes)
+}
+
+// Extends a file with zeros, if it's shorter than `size`.
+fn Machine.grow(edit self, file: Id<File>, size: Offset) {
+  claim (old self).size_of(file) is some(before) and @size_of(file) == max(before, size)
+  claim every other: Id<File> {
+    other == file or @size_of(other) == (old self).size_of(other)
+  }
+
+  claim same_bytes(self, old self), same_disks(self, old self), same_dirty_pages(self, old self)
+  claim same_mappings(self, old self), same_copies(self, old self)
+
+  @files.at(file).grow_to(size)
 }
 
 // Shortens a file, or extends it with zeros, as ftruncate does.
@@ -182,7 +224,7 @@ pub fn Machine.truncate(edit self, file: FileId, size: Int) fails Refusal {
 
   if size < 0 { fail :out_of_range }
 
-  if size >= @file_size(file) { return @files.at(file.id).grow_to(size) }
+  if size >= @file_size(file) { return @grow(file.id, size) }
 
   @cut_entries(file.id, size)
   @files.at(file.id).shrink_to(proof_only(file.id), edit @memory, size)
