@@ -118,46 +118,102 @@ fn Machine.load_in_page(edit self, space: SpaceId, address: Int, edit buffer: [u
 // Stores bytes at an address. They may cross pages and mappings. A store never changes a file's
 // size: in a shared mapping, bytes that are past the end but within the last page are dropped.
 pub inline fn Machine.store(edit self, space: SpaceId, address: Int, bytes: [u8]) fails Fault {
-  claim if fails { identical(self, old self) }
+  spec end = address + bytes.size
 
+  claim succeeds == (old self).allows(space.id, address, end, :store)
+  claim if fails fault {
+    (old self).is_first_fault(fault, space.id, address, end, :store)
+  }
+
+  claim if fails { identical(self, old self) }
+  claim if succeeds { has_stored(self, old self, space.id, address, bytes) }
+
+  proof nothing_is_stored(self, space.id, address)
   if bytes.is_empty() { return }
 
-  if not @store_directly(space, @memory.page_of(address), @memory.within_page(address), bytes) {
+  if @store_directly(space, address, bytes) {
+    proof pieces_add_up(self, old self, old self, space.id, address, bytes, 0, bytes.size)
+  } else {
     @store_pages(space, address, bytes)
   }
 }
 
 // Returns false, having stored nothing, unless the page's entry allows the whole store.
-inline fn Machine.store_directly(
-  edit self,
-  space: SpaceId,
-  page: Int,
-  within: Int,
-  bytes: [u8],
-) -> Bool {
-  entry = @entry(space, page) else return false
+inline fn Machine.store_directly(edit self, space: SpaceId, address: Int, bytes: [u8]) -> Bool {
+  spec page = page_at(address, old @memory.page_size)
+  spec end_in_page = place_in_page(address, old @memory.page_size) + bytes.size
+
+  proved require bytes.size > 0
+  claim result
+    == (entry_at(old @spaces, space.id, page) is some(entry) and end_in_page <= entry.storable)
+  claim if result {
+    has_stored_piece(self, old self, space.id, address, bytes)
+  } else {
+    identical(self, old self)
+  }
+
+  entry = @entry(space, @memory.page_of(address)) else return false
+  within = @memory.within_page(address)
   if within + bytes.size > entry.storable { return false }
+
+  prove @has_copy(space.id, page)
+    or (@place_at(space.id, address) is some(place)
+      and @size_of(place.file) is some(size)
+      and place.offset + bytes.size <= size
+      and page_at(place.offset, @memory.page_size) == @slot_at(space.id, page)?.file_page)
+  prove if @slot_at(space.id, page) is some(slot) and @files.get(slot.file) is some(file) {
+    @memory.holder(entry.frame)
+      == if slot.sharing == :private {
+        Holder.private_copy(space.id, page)
+      } else {
+        Holder.cache(slot.file, slot.file_page)
+      }
+  }
 
   @memory.write(entry.frame, within, bytes)
   true
 }
 
 fn Machine.store_pages(edit self, space: SpaceId, address: Int, bytes: [u8]) {
+  spec end = address + bytes.size
+
+  proved require bytes.size > 0
+  claim succeeds == (old self).allows(space.id, address, end, :store)
+  claim if fails fault {
+    (old self).is_first_fault(fault, space.id, address, end, :store)
+  }
+
+  claim if fails { identical(self, old self) }
+  claim if succeeds { has_stored(self, old self, space.id, address, bytes) }
+
   @check_access(space, address, bytes.size, :store)
+  prove @fault_in(space.id, page_at(address, @memory.page_size), :store) is none
+  proof nothing_is_stored(self, space.id, address)
   var done = 0
   while done < bytes.size {
+    invariant 0 <= done <= bytes.size
+      and same_mappings(self, old self)
+      and same_sizes(self, old self)
+    invariant has_stored(self, old self, space.id, address, bytes[..done])
+
     size = @memory.piece_at(address + done, bytes.size - done).size
+    spec middle = self
     @store_in_page(space, address + done, bytes[done..done + size])
+    proof pieces_add_up(self, middle, old self, space.id, address, bytes, done, done + size)
     done += size
   }
 }
 
 fn Machine.store_in_page(edit self, space: SpaceId, address: Int, bytes: [u8]) {
-  (page, within) = (@memory.page_of(address), @memory.within_page(address))
-  if not @store_directly(space, page, within, bytes)
-      and @fill_for_store(space, page, within) is some(entry) {
-    @memory.write(entry.frame, within, bytes.first_items(Int(entry.storable) - within))
-  }
+  proved require 0 < bytes.size <= @memory.page_size - place_in_page(address, @memory.page_size)
+  proved require @fault_in(space.id, page_at(address, @memory.page_size), :store) is none
+  claim has_stored_piece(self, old self, space.id, address, bytes)
+
+  if @store_directly(space, address, bytes) { return }
+
+  within = @memory.within_page(address)
+  entry = @fill_for_store(space, @memory.page_of(address), within) else return
+  @memory.write(entry.frame, within, bytes.first_items(Int(entry.storable) - within))
 }
 
 // Fails with the first fault that an access would meet. It takes a step for each region.

@@ -1,0 +1,220 @@
+// What a store does, as its claims say it, and why doing it a page at a time comes to that. None of
+// it is built.
+
+part of filemap
+
+// The byte of a file that a store to an address would change. A private mapping has no such byte,
+// and nor has a shared one past the file's end.
+spec fn Machine.target_of(self, space: Id<Space>, address: Int) -> Place? {
+  place = try @place_at(space, address)
+  if @sharing_at(space, address) == :shared and place.offset < (@size_of(place.file) else 0) {
+    place
+  } else {
+    none
+  }
+}
+
+// Whether a store to first..end would change a byte of a file.
+spec fn Machine.is_hit(self, space: Id<Space>, first: Int, end: Int, place: Place) -> Bool {
+  any address in first..end { @target_of(space, address) == place }
+}
+
+spec fn has_stored(
+  now: Machine,
+  before: Machine,
+  space: Id<Space>,
+  address: Int,
+  bytes: [u8],
+) -> Bool {
+  same_mappings(now, before)
+    and same_sizes(now, before)
+    and same_disks(now, before)
+    and has_stored_in_files(now, before, space, address, bytes)
+    and has_stored_in_copies(now, before, space, address, bytes)
+    and has_dirtied_targets(now, before, space, address, address + bytes.size)
+}
+
+// Each byte that's stored through a shared mapping is in its file, and no other byte of a file has
+// changed. If two addresses show the same byte, the later one wins.
+spec fn has_stored_in_files(
+  now: Machine,
+  before: Machine,
+  space: Id<Space>,
+  address: Int,
+  bytes: [u8],
+) -> Bool {
+  opaque
+  end = address + bytes.size
+  (every at in address..end {
+    if before.target_of(space, at) is some(place) and not before.is_hit(space, at + 1, end, place) {
+      now.byte_of(place.file, place.offset) == bytes[at - address]
+    }
+  })
+    and every file: Id<File>, offset: Int {
+      now.byte_of(file, offset) == before.byte_of(file, offset)
+        or before.is_hit(space, address, end, Place { file, offset })
+    }
+}
+
+// Each byte that's stored through a private mapping is in that mapping's own copy, and the rest of
+// every copy is as it was. A new copy is only made of a page that's stored to, and starts as the
+// file's page, which the same store may have changed through another mapping.
+spec fn has_stored_in_copies(
+  now: Machine,
+  before: Machine,
+  space: Id<Space>,
+  address: Int,
+  bytes: [u8],
+) -> Bool {
+  opaque
+  end = address + bytes.size
+  page_size = before.memory.page_size
+  every other: Id<Space>, at: Int {
+    is_copied = other == space
+      and touches(address, end, page_at(at, page_size), page_size)
+      and before.sharing_at(space, at) == :private
+    if is_copied and address <= at < end {
+      now.own_byte(space, at) == bytes[at - address]
+    } else if is_copied and before.own_byte(space, at) is none {
+      now.own_byte(space, at) is some(byte)
+        and (byte == before.seen(space, at)
+          or (before.place_at(space, at) is some(place)
+            and before.is_hit(space, address, end, place)))
+    } else {
+      now.own_byte(other, at) == before.own_byte(other, at)
+    }
+  }
+}
+
+// The pages that have become dirty are just those that the store changed.
+spec fn has_dirtied_targets(
+  now: Machine,
+  before: Machine,
+  space: Id<Space>,
+  first: Int,
+  end: Int,
+) -> Bool {
+  opaque
+  every file: Id<File>, page: Int {
+    now.is_dirty(file, page)
+      == (before.is_dirty(file, page) or any at in first..end {
+        before.target_of(space, at) is some(place)
+          and place.file == file
+          and page_at(place.offset, before.memory.page_size) == page
+      })
+  }
+}
+
+// The rest is for the proof.
+
+// A page has a copy now, which starts as what it showed, and nothing else has changed.
+spec fn has_copied(now: Machine, before: Machine, space: Id<Space>, page: Int) -> Bool {
+  same_files(now, before) and same_mappings(now, before) and every other: Id<Space>, at: Int {
+    now.own_byte(other, at)
+      == if other == space and page_at(at, before.memory.page_size) == page {
+        before.seen(space, at)
+      } else {
+        before.own_byte(other, at)
+      }
+  }
+}
+
+// A page is dirty now, and nothing else has changed.
+spec fn has_dirtied(now: Machine, before: Machine, file: Id<File>, page: Int) -> Bool {
+  same_sizes(now, before)
+    and same_bytes(now, before)
+    and same_disks(now, before)
+    and same_mappings(now, before)
+    and same_copies(now, before)
+    and every other: Id<File>, at: Int {
+      now.is_dirty(other, at) == (before.is_dirty(other, at) or (other == file and at == page))
+    }
+}
+
+// What a store does if it's all in one page.
+spec fn has_stored_piece(
+  now: Machine,
+  before: Machine,
+  space: Id<Space>,
+  address: Int,
+  bytes: [u8],
+) -> Bool {
+  page_size = before.memory.page_size
+  place = before.place_at(space, address) else return false
+  in_file = ((before.size_of(place.file) else 0) - place.offset).clamp(0, bytes.size)
+  0 < bytes.size <= page_size - place_in_page(address, page_size)
+    and same_mappings(now, before)
+    and same_sizes(now, before)
+    and same_disks(now, before)
+    and if before.sharing_at(space, address) == :shared {
+      same_copies(now, before)
+        and has_written(now, before, place.file, place.offset, bytes[..in_file])
+    } else {
+      same_bytes(now, before)
+        and same_dirty_pages(now, before)
+        and every other: Id<Space>, at: Int {
+          now.own_byte(other, at)
+            == if other != space or page_at(at, page_size) != page_at(address, page_size) {
+              before.own_byte(other, at)
+            } else if address <= at < address + bytes.size {
+              bytes[at - address]
+            } else {
+              before.seen(space, at)
+            }
+        }
+    }
+}
+
+proof fn nothing_is_stored(machine: Machine, space: Id<Space>, address: Int) {
+  claim has_stored(machine, machine, space, address, [])
+}
+
+// Storing bytes[..done] and then the piece bytes[done..end] stores bytes[..end].
+proof fn pieces_add_up(
+  now: Machine,
+  middle: Machine,
+  before: Machine,
+  space: Id<Space>,
+  address: Int,
+  bytes: [u8],
+  done: Int,
+  end: Int,
+) {
+  require 0 <= done < end <= bytes.size, 0 <= address, address + done <= Int.max_value()
+  require has_stored(middle, before, space, address, bytes[..done])
+  require has_stored_piece(now, middle, space, address + done, bytes[done..end])
+  claim has_stored(now, before, space, address, bytes[..end])
+
+  page_size = before.memory.page_size
+  first = address + done
+  prove every at in address..address + end {
+    middle.target_of(space, at) == before.target_of(space, at)
+  }
+
+  if before.place_at(space, first) is some(start) {
+    prove every at in first..address + end { page_at(at, page_size) == page_at(first, page_size) }
+    prove every at in first..address + end {
+      before.place_at(space, at) == Place { file: start.file, offset: start.offset + at - first }
+    }
+
+    prove every offset in start.offset..start.offset + end - done {
+      page_at(offset, page_size) == page_at(start.offset, page_size)
+    }
+
+    prove every offset in start.offset..start.offset + end - done {
+      if before.sharing_at(space, first) == :shared
+          and offset < (before.size_of(start.file) else 0) {
+        before.is_hit(space, first, address + end, Place { file: start.file, offset })
+      }
+    } by {
+      prove before.target_of(space, first + offset - start.offset)
+          == Place { file: start.file, offset }
+        or before.sharing_at(space, first) != :shared
+        or offset >= (before.size_of(start.file) else 0)
+    }
+  }
+
+  prove has_stored_in_files(now, before, space, address, bytes[..end])
+  prove has_stored_in_copies(now, before, space, address, bytes[..end])
+  prove has_dirtied_targets(now, before, space, address, address + end)
+}
