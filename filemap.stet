@@ -219,15 +219,48 @@ fn Machine.grow(edit self, file: Id<File>, size: Offset) {
 
 // Shortens a file, or extends it with zeros, as ftruncate does.
 pub fn Machine.truncate(edit self, file: FileId, size: Int) fails Refusal {
+  spec is_shortened = 0 <= size < (old self).file_size(file)
+
   claim fails == (size < 0)
   claim if fails { identical(self, old self) }
+  claim if succeeds {
+    has_resized(self, old self, file.id, size) and same_mappings(self, old self)
+  }
+
+  claim if is_shortened {
+    has_cut_copies(self, old self, file.id, size)
+  } else {
+    same_copies(self, old self)
+  }
+
+  // Only the entries that show what's lost are touched.
+  claim every space: Id<Space>, page: Int {
+    entry_at(@spaces, space, page)
+      == if is_shortened {
+        (old self).entry_once_cut(space, page, file.id, size)
+      } else {
+        entry_at(old @spaces, space, page)
+      }
+  }
 
   if size < 0 { fail :out_of_range }
 
   if size >= @file_size(file) { return @grow(file.id, size) }
 
   @cut_entries(file.id, size)
-  @files.at(file.id).shrink_to(proof_only(file.id), edit @memory, size)
+  @shrink(file.id, size)
+}
+
+fn Machine.shrink(edit self, file: Id<File>, size: Offset) {
+  proved require every space: Id<Space>, page: Int {
+    entry_at(@spaces, space, page) == @entry_once_cut(space, page, file, size)
+  }
+
+  claim has_resized(self, old self, file, size),
+    same_mappings(self, old self),
+    same_copies(self, old self)
+
+  @files.at(file).shrink_to(proof_only(file), edit @memory, size)
 }
 
 // Writes all of a file's dirty pages to the disk, as fsync does, and returns the runs in order.
