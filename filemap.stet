@@ -265,31 +265,73 @@ fn Machine.shrink(edit self, file: Id<File>, size: Offset) {
 
 // Writes all of a file's dirty pages to the disk, as fsync does, and returns the runs in order.
 pub fn Machine.flush(edit self, file: FileId) -> ignorable List<Run> {
+  claim has_flushed(self, old self, file.id, all_pages),
+    are_dirty_runs(result, old self, file, all_pages)
+
   @flush_pages(file, all_pages)
 }
 
 // Like `flush`, for just the pages that a range of bytes touches.
 pub fn Machine.flush_range(edit self, file: FileId, offset: Int, size: Int) -> ignorable List<Run>
     fails Refusal {
+  claim succeeds == is_range(offset, size)
+  claim if fails { identical(self, old self) }
+  claim if succeeds {
+    pages = (old self).pages_touched(offset, size)
+    has_flushed(self, old self, file.id, pages) and are_dirty_runs(result, old self, file, pages)
+  }
+
   @flush_pages(file, @pages_touched(offset, size))
 }
 
 fn Machine.flush_pages(edit self, file: FileId, pages: PageRange) -> List<Run> {
+  claim has_flushed(self, old self, file.id, pages), are_dirty_runs(result, old self, file, pages)
+
   var runs = List<Run>(), from = pages.first
-  while @files.at(file.id).first_dirty_run(from, pages.end) is some(run) {
-    @protect_entries(file.id, run)
-    @files.at(file.id).write_back(proof_only(file.id), edit @memory, run)
-    from = run.end
-    offset = run.first * @memory.page_size
-    last_offset = (run.end - 1) * @memory.page_size
-    end = last_offset + min(@memory.page_size, @file_size(file) - last_offset)
-    runs.push(Run { file, offset, size: end - offset })
+  while @files.at(file.id).first_dirty_run(from, pages.end) is some(dirty) {
+    spec done = PageRange { first: pages.first, end: from }
+
+    invariant from == pages.first or pages.first < from <= pages.end
+    invariant has_flushed(self, old self, file.id, done), are_dirty_runs(runs, old self, file, done)
+    invariant runs.is_empty() or from == pages.end or not (old self).is_dirty(file.id, from)
+    invariant every run in runs { run.offset + run.size <= page_start(from, @memory.page_size) }
+
+    @write_back(file.id, dirty)
+    runs.push(@run_of(file, dirty))
+    from = dirty.end
   }
 
   runs
 }
 
+fn Machine.write_back(edit self, file: Id<File>, pages: PageRange) {
+  claim has_flushed(self, old self, file, pages)
+
+  @protect_entries(file, pages)
+  @files.at(file).write_back(proof_only(file), edit @memory, pages)
+}
+
+// The bytes of a file that are in some of its pages. The last page's end may not be an Int.
+fn Machine.run_of(self, file: FileId, pages: PageRange) -> Run {
+  claim result.file == file and result.offset == page_start(pages.first, @memory.page_size)
+  claim @size_of(file.id) is some(size)
+    and result.offset + result.size == min(page_start(pages.end, @memory.page_size), size)
+
+  offset = @memory.start_of(pages.first)
+  last_offset = @memory.start_of(pages.end - 1)
+  end = last_offset + min(@memory.page_size, @file_size(file) - last_offset)
+  Run { file, offset, size: end - offset }
+}
+
 fn Machine.pages_touched(self, start: Int, size: Int) -> PageRange {
+  claim succeeds == is_range(start, size)
+  claim if fails problem { problem == :out_of_range }
+  claim if succeeds {
+    result.first == page_at(start, @memory.page_size) and every page: Int {
+      result.has(page) == touches(start, start + size, page, @memory.page_size)
+    }
+  }
+
   end = range_end(start, size)
   first = @memory.page_of(start)
   PageRange { first, end: if size == 0 { first } else { @memory.pages_for(end) } }
