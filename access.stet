@@ -161,7 +161,7 @@ inline fn Machine.store_directly(edit self, space: SpaceId, address: Int, bytes:
       and @size_of(place.file) is some(size)
       and place.offset + bytes.size <= size
       and page_at(place.offset, @memory.page_size) == @slot_at(space.id, page)?.file_page)
-  prove if @slot_at(space.id, page) is some(slot) and @files.get(slot.file) is some(file) {
+  prove if @slot_at(space.id, page) is some(slot) {
     @memory.holder(entry.frame)
       == if slot.sharing == :private {
         Holder.private_copy(space.id, page)

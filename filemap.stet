@@ -8,7 +8,7 @@ import idmap { Id, IdMap }
 import ./core/file { File, Offset, PageRange, View, all_pages }
 import ./core/frames { Frame, Frames, Holder, zero_frame }
 import ./core/page_map { Page }
-import ./core/paging { page_at, page_start, place_in_page, touches }
+import ./core/paging { page_at, page_start, place_in_page, same_size_same_pages, touches }
 import ./core/region { Region }
 import ./core/space { Entry, LinkedRegion, Space }
 
@@ -61,23 +61,53 @@ pub type Machine {
   claim entries_are_right(@memory, @files, @spaces)
 
 pub fn Machine.new(page_size: PageSize = 4096) -> Machine {
+  claim result.page_size() == page_size
+  claim every file: FileId { not result.has_file(file) }
+  claim every space: SpaceId { not result.has_space(space) }
+
   Machine { memory: Frames.new(page_size) }
 }
 
 pub fn Machine.page_size(self) -> PageSize { @memory.page_size }
 
 // Creates an empty file.
-pub fn Machine.create_file(edit self) -> FileId { FileId { id: @files.add(File.new()) } }
+pub fn Machine.create_file(edit self) -> FileId {
+  claim @size_of(result.id) == 0 and not (old self).has_file(result) and not @is_removed(result.id)
+  claim every other: Id<File> {
+    other == result.id or @size_of(other) == (old self).size_of(other)
+  }
+
+  claim same_bytes(self, old self), same_disks(self, old self), same_dirty_pages(self, old self)
+  claim same_mappings(self, old self), same_copies(self, old self)
+
+  FileId { id: @files.add(File.new()) }
+}
 
 pub fn Machine.has_file(self, file: FileId) -> Bool { @files.has(file.id) }
 
 // Deletes a file, as unlink does: while it's mapped anywhere, the file and its id go on working.
 pub fn Machine.remove_file(edit self, file: FileId) {
+  claim every other: Id<File> {
+    same_file(self, old self, other) or (other == file.id and not @has_file(file))
+  }
+
+  claim same_mappings(self, old self), same_copies(self, old self)
+
   @files.at(file.id).is_removed = true
   @free_if_unused(file.id)
 }
 
 fn Machine.free_if_unused(edit self, file: Id<File>) {
+  claim every other: Id<File> {
+    if @files.has(other) {
+      same_file(self, old self, other) and @is_removed(other) == (old self).is_removed(other)
+    } else {
+      (other == file and (old self).is_removed(file)) or not (old @files).has(other)
+    }
+  }
+
+  claim same_mappings(self, old self), same_copies(self, old self)
+
   edit target = @files.at(file)
   if not target.is_removed or target.is_mapped() { return }
 
@@ -94,7 +124,7 @@ pub fn Machine.file_size(self, file: FileId) -> Int {
 // Returns up to `count` bytes. There are fewer only where the file ends.
 pub fn Machine.read(self, file: FileId, offset: Int, count: Int) -> List<u8> fails Refusal {
   claim fails == (offset < 0 or count < 0)
-  claim if succeeds { result.size == (@file_size(file) - offset).clamp(0, count) }
+  claim if succeeds { result.size == @readable_size(file.id, offset, count) }
   claim if succeeds {
     every i, byte in result { byte == @byte_of(file.id, offset + i) }
   }
@@ -107,7 +137,7 @@ pub fn Machine.read(self, file: FileId, offset: Int, count: Int) -> List<u8> fai
 // Like `read`, but fills the start of `buffer`, and returns how many bytes that took.
 pub fn Machine.read_into(self, file: FileId, offset: Int, edit buffer: [u8]) -> Int fails Refusal {
   claim fails == (offset < 0)
-  claim if succeeds { result == (@file_size(file) - offset).clamp(0, buffer.size) }
+  claim if succeeds { result == @readable_size(file.id, offset, buffer.size) }
   claim every i, byte in buffer {
     byte == if succeeds and i < result { @byte_of(file.id, offset + i) } else { (old buffer)[i] }
   }
@@ -133,7 +163,7 @@ pub fn Machine.read_into(self, file: FileId, offset: Int, edit buffer: [u8]) -> 
 // there when they're flushed, and a change of size gets there at once.
 pub fn Machine.read_disk(self, file: FileId, offset: Int, count: Int) -> List<u8> fails Refusal {
   claim fails == (offset < 0 or count < 0)
-  claim if succeeds { result.size == (@file_size(file) - offset).clamp(0, count) }
+  claim if succeeds { result.size == @readable_size(file.id, offset, count) }
   claim if succeeds {
     every i, byte in result { byte == @disk_byte_of(file.id, offset + i) }
   }
@@ -163,7 +193,7 @@ pub fn Machine.write(edit self, file: FileId, offset: Int, bytes: [u8]) fails Re
   claim if fails { identical(self, old self) }
   claim if succeeds { has_written(self, old self, file.id, offset, bytes) }
   claim if succeeds and not bytes.is_empty() {
-    @size_of(file.id) == max((old self).file_size(file), offset + bytes.size)
+    @size_of(file.id) == max((old self).size_of(file.id) else 0, offset + bytes.size)
   }
 
   claim every other: Id<File> {
@@ -219,7 +249,7 @@ fn Machine.grow(edit self, file: Id<File>, size: Offset) {
 
 // Shortens a file, or extends it with zeros, as ftruncate does.
 pub fn Machine.truncate(edit self, file: FileId, size: Int) fails Refusal {
-  spec is_shortened = 0 <= size < (old self).file_size(file)
+  spec is_shortened = 0 <= size < ((old self).size_of(file.id) else 0)
 
   claim fails == (size < 0)
   claim if fails { identical(self, old self) }

@@ -42,3 +42,19 @@ pub proof fn pages_are_in_order(a: Int, b: Int, page_size: PageSize) {
     page_start(a, page_size) + page_size == page_start(b, page_size)
   }
 }
+
+// Two ranges of pages whose sizes in bytes differ by less than a page are the same length.
+pub proof fn same_size_same_pages(
+  first: Int,
+  end: Int,
+  other_first: Int,
+  other_end: Int,
+  page_size: PageSize,
+) {
+  spec size = page_start(end, page_size) - page_start(first, page_size)
+  spec other_size = page_start(other_end, page_size) - page_start(other_first, page_size)
+
+  require -page_size < size - other_size < page_size
+
+  claim end - first == other_end - other_first
+}
