@@ -75,9 +75,57 @@ fn Space.last_region_from(self, page: Page) -> LinkedRegion? {
 
 // The parts of regions that are among `pages`, in order.
 pub fn Space.parts_in(self, pages: PageRange) -> List<Region> {
+  claim every part in result, page: Int {
+    if part.has(page) {
+      pages.has(page)
+        and @linked_at(page) is some(linked)
+        and linked.region.part_in(pages.first, pages.end) == part
+    }
+  }
+
+  claim every page: Int {
+    if pages.has(page) and @linked_at(page) is not none {
+      any part in result { part.has(page) }
+    }
+  }
+
   from = @region_at(pages.first)?.first else pages.first
   nearby = @regions.iter().at_least(from).less_than(pages.end)
-  nearby.filter_map((_, linked) => linked.region.part_in(pages.first, pages.end))
+  prove every page: Int {
+    if pages.has(page) and @linked_at(page) is some(linked) {
+      from <= linked.region.first < pages.end
+    }
+  }
+
+  prove every page: Int {
+    if pages.has(page) and @linked_at(page) is some(linked) {
+      any entry in nearby.entries() { entry.value == linked }
+    }
+  }
+
+  prove every entry in nearby.entries() { @regions.get(entry.key) == entry.value }
+  var parts = List<Region>()
+  for entry in nearby {
+    invariant every later in _rest.entries() { @regions.get(later.key) == later.value }
+    invariant every part in parts, page: Int {
+      if part.has(page) {
+        pages.has(page)
+          and @linked_at(page) is some(linked)
+          and linked.region.part_in(pages.first, pages.end) == part
+      }
+    }
+
+    invariant every page: Int {
+      if pages.has(page) and @linked_at(page) is some(linked) {
+        (any part in parts { part.has(page) })
+          or any later in _rest.entries() { later.value == linked }
+      }
+    }
+
+    if entry.value.region.part_in(pages.first, pages.end) is some(part) { parts.push(part) }
+  }
+
+  parts
 }
 
 pub fn Space.add_region(edit self, linked: LinkedRegion) {
