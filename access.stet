@@ -63,6 +63,7 @@ pub inline fn Machine.load_into(edit self, space: SpaceId, address: Int, edit bu
   within = @memory.within_page(address)
   if @entry(space, @memory.page_of(address)) is some(entry)
       and within + buffer.size <= @page_size() {
+    proof entry_shows_what_is_seen(self, space.id, address, buffer.size, entry)
     @memory.read(entry.frame, within, edit buffer)
   } else {
     @load_pages(space, address, edit buffer)
@@ -112,6 +113,11 @@ fn Machine.load_in_page(edit self, space: SpaceId, address: Int, edit buffer: [u
 
   page = @memory.page_of(address)
   entry = @entry(space, page) else { @fill_for_load(space, page) }
+  proof entry_shows_what_is_seen(self, space.id, address, buffer.size, entry)
+  prove every at: Int { @seen(space.id, at) == (old self).seen(space.id, at) } by {
+    same_is_seen(self, old self, space.id, at)
+  }
+
   @memory.read(entry.frame, @memory.within_page(address), edit buffer)
 }
 
@@ -127,6 +133,13 @@ pub inline fn Machine.store(edit self, space: SpaceId, address: Int, bytes: [u8]
 
   claim if fails { identical(self, old self) }
   claim if succeeds { has_stored(self, old self, space.id, address, bytes) }
+
+  // What's stored privately never reaches a file, a disk or another address.
+  claim if succeeds and (old self).is_private(space.id, address, end) {
+    is_contained(self, old self, space.id, address, end)
+  } by {
+    private_store_is_contained(self, old self, space.id, address, bytes)
+  }
 
   proof nothing_is_stored(self, space.id, address)
   if bytes.is_empty() { return }
@@ -153,25 +166,33 @@ inline fn Machine.store_directly(edit self, space: SpaceId, address: Int, bytes:
   }
 
   entry = @entry(space, @memory.page_of(address)) else return false
-  within = @memory.within_page(address)
-  if within + bytes.size > entry.storable { return false }
+  if @memory.within_page(address) + bytes.size > entry.storable { return false }
 
-  prove @has_copy(space.id, page)
-    or (@place_at(space.id, address) is some(place)
-      and @size_of(place.file) is some(size)
-      and place.offset + bytes.size <= size
-      and page_at(place.offset, @memory.page_size) == @slot_at(space.id, page)?.file_page)
-  prove if @slot_at(space.id, page) is some(slot) {
-    @memory.holder(entry.frame)
-      == if slot.sharing == :private {
-        Holder.private_copy(space.id, page)
-      } else {
-        Holder.cache(slot.file, slot.file_page)
-      }
+  @store_through(entry, proof_only(space.id), address, bytes)
+  true
+}
+
+// Stores bytes that the entry for their page allows.
+inline fn Machine.store_through(
+  edit self,
+  entry: Entry,
+  space: ProofOnly<Id<Space>>,
+  address: Int,
+  bytes: [u8],
+) {
+  spec page = page_at(address, old @memory.page_size)
+
+  proved require entry_at(@spaces, space, page) == entry
+  proved require 0 < bytes.size <= entry.storable - place_in_page(address, @memory.page_size)
+  claim has_stored_piece(self, old self, space, address, bytes)
+
+  proof entry_is_the_holders(self, space, page, entry)
+  prove if @place_at(space, address) is some(place) and not @has_copy(space, page) {
+    place.offset + bytes.size <= (@size_of(place.file) else 0)
+      and page_at(place.offset, @memory.page_size) == @slot_at(space, page)?.file_page
   }
 
-  @memory.write(entry.frame, within, bytes)
-  true
+  @memory.write(entry.frame, @memory.within_page(address), bytes)
 }
 
 fn Machine.store_pages(edit self, space: SpaceId, address: Int, bytes: [u8]) {
@@ -213,7 +234,13 @@ fn Machine.store_in_page(edit self, space: SpaceId, address: Int, bytes: [u8]) {
 
   within = @memory.within_page(address)
   entry = @fill_for_store(space, @memory.page_of(address), within) else return
-  @memory.write(entry.frame, within, bytes.first_items(Int(entry.storable) - within))
+  spec filled = self
+  @store_through(
+    entry,
+    proof_only(space.id),
+    address,
+    bytes.first_items(Int(entry.storable) - within),
+  )
 }
 
 // Fails with the first fault that an access would meet. It takes a step for each region.

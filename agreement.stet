@@ -107,3 +107,47 @@ spec fn entry_at(spaces: IdMap<Space>, space: Id<Space>, page: Int) -> Entry? {
 spec fn has_view(files: IdMap<File>, file: Id<File>, view: View, link: Int) -> Bool {
   files.get(file) is some(found) and found.has_view(view, link)
 }
+
+// An access that finds an entry needs no other test.
+proof fn entry_shows_what_is_seen(
+  machine: Machine,
+  space: Id<Space>,
+  address: Int,
+  size: Int,
+  entry: Entry,
+) {
+  spec page_size = machine.memory.page_size
+  spec within = place_in_page(address, page_size)
+
+  require Int.min_value() <= address <= Int.max_value(), within + size <= page_size
+  require entry_at(machine.spaces, space, page_at(address, page_size)) == entry
+
+  claim machine.allows(space, address, address + size, :load)
+  claim every i in 0..size {
+    machine.memory.byte(entry.frame, within + i) == machine.seen(space, address + i)
+  }
+
+  prove every i in 0..size {
+    page_at(address + i, page_size) == page_at(address, page_size)
+  }
+}
+
+// An entry that can be stored to has the frame of its own copy, or of the file's page that it
+// shows.
+proof fn entry_is_the_holders(machine: Machine, space: Id<Space>, page: Int, entry: Entry) {
+  require Int.min_value() <= page <= Int.max_value()
+  require entry_at(machine.spaces, space, page) == entry, entry.storable > 0
+  claim machine.slot_at(space, page) is some(slot)
+    and machine.memory.holder(entry.frame)
+      == if slot.sharing == :private {
+        Holder.private_copy(space, page)
+      } else {
+        Holder.cache(slot.file, slot.file_page)
+      }
+
+  if linked_at(machine.spaces, space, page) is some(linked)
+      and machine.files.get(linked.region.file) is some(file) {
+    prove file.is_sound(linked.region.file, machine.memory)
+    prove is_right(entry, space, page, linked.region, machine.memory, machine.files)
+  }
+}

@@ -105,6 +105,24 @@ spec fn has_dirtied_targets(
   }
 }
 
+spec fn Machine.is_private(self, space: Id<Space>, first: Int, end: Int) -> Bool {
+  every address in first..end { @sharing_at(space, address) == :private }
+}
+
+// No file has changed, and every address but first..end of one space shows what it did.
+spec fn is_contained(
+  now: Machine,
+  before: Machine,
+  space: Id<Space>,
+  first: Int,
+  end: Int,
+) -> Bool {
+  same_files(now, before) and every other: Id<Space>, address: Int {
+    (other == space and first <= address < end)
+      or now.seen(other, address) == before.seen(other, address)
+  }
+}
+
 // The rest is for the proof.
 
 // A page has a copy now, which starts as what it showed, and nothing else has changed.
@@ -217,4 +235,21 @@ proof fn pieces_add_up(
   prove has_stored_in_files(now, before, space, address, bytes[..end])
   prove has_stored_in_copies(now, before, space, address, bytes[..end])
   prove has_dirtied_targets(now, before, space, address, address + end)
+}
+
+proof fn private_store_is_contained(
+  now: Machine,
+  before: Machine,
+  space: Id<Space>,
+  address: Int,
+  bytes: [u8],
+) {
+  spec end = address + bytes.size
+
+  require has_stored(now, before, space, address, bytes), before.is_private(space, address, end)
+
+  claim is_contained(now, before, space, address, end)
+
+  prove every at in address..end { before.target_of(space, at) is none }
+  prove same_files(now, before)
 }

@@ -58,3 +58,8 @@ pub proof fn same_size_same_pages(
 
   claim end - first == other_end - other_first
 }
+
+pub proof fn place_is_remainder(position: Int, page_size: PageSize) {
+  require position >= 0
+  claim place_in_page(position, page_size) == position % page_size
+}

@@ -1,0 +1,193 @@
+// The spec's rules, each as a few calls that a user could make. This file is only here for its
+// proofs, and users can't import it.
+//
+// The claims on a Machine's calls are written in the terms of meaning.stet, and would share a
+// mistake in those. These only compare what real calls return. Each starts from any Machine, adds a
+// mapping, and makes any calls before it looks at byte `at` of that mapping.
+
+import ./core/paging { PageSize, page_at, place_in_page, place_is_remainder }
+import ./filemap { Fault, FileId, Machine, Mapping, SpaceId }
+
+pub type Call =
+  | write(FileId, Int, List<u8>)
+  | truncate(FileId, Int)
+  | flush(FileId, Int, Int)
+  | sync(SpaceId, Int, Int)
+  | load(SpaceId, Int, Size)
+  | store(SpaceId, Int, List<u8>)
+  | map(Mapping)
+  | remove_file(FileId)
+  | remove_space(SpaceId)
+
+// A shared mapping shows what a read gets, and zeros after the file's end.
+pub fn shared_mapping_agrees_with_read(
+  edit machine: Machine,
+  mapping: Mapping,
+  calls: [Call],
+  at: Size,
+) -> Bool {
+  require mapping.sharing == :shared and at < mapping.size
+  claim if succeeds { result }
+
+  map_and_call(edit machine, mapping, calls)
+  loaded = machine.load(mapping.space, mapping.address + at, 1)
+  loaded[0] == (machine.read(mapping.file, mapping.offset + at, 1).first() else 0)
+}
+
+// A read gets what was stored through a shared mapping.
+pub fn shared_store_is_read(
+  edit machine: Machine,
+  mapping: Mapping,
+  calls: [Call],
+  at: Size,
+  byte: u8,
+) -> Bool {
+  require mapping.sharing == :shared and at < mapping.size
+  claim if succeeds { result }
+
+  map_and_call(edit machine, mapping, calls)
+  machine.store(mapping.space, mapping.address + at, [byte])
+  machine.read(mapping.file, mapping.offset + at, 1).all(found => found == byte)
+}
+
+// A private store can be loaded back, and changes no file and no disk.
+pub fn private_store_reaches_no_file(
+  edit machine: Machine,
+  mapping: Mapping,
+  calls: [Call],
+  at: Size,
+  byte: u8,
+  file: FileId,
+  offset: Int,
+) -> Bool {
+  require mapping.sharing == :private and at < mapping.size
+  claim if succeeds { result }
+
+  map_and_call(edit machine, mapping, calls)
+  in_file = machine.read(file, offset, 1)
+  on_disk = machine.read_disk(file, offset, 1)
+  machine.store(mapping.space, mapping.address + at, [byte])
+  machine.read(file, offset, 1) == in_file
+    and machine.read_disk(file, offset, 1) == on_disk
+    and machine.load(mapping.space, mapping.address + at, 1)[0] == byte
+}
+
+// A private store changes what no other address shows, in any space.
+pub fn private_store_reaches_no_mapping(
+  edit machine: Machine,
+  mapping: Mapping,
+  calls: [Call],
+  at: Size,
+  byte: u8,
+  space: SpaceId,
+  address: Int,
+) -> Bool {
+  require mapping.sharing == :private and at < mapping.size
+  require space != mapping.space or address != mapping.address + at
+  claim if succeeds { result }
+
+  map_and_call(edit machine, mapping, calls)
+  var before = copy machine
+  machine.store(mapping.space, mapping.address + at, [byte])
+  machine.load(space, address, 1)[0] == before.load(space, address, 1)[0]
+}
+
+// A load of a mapped address faults exactly when its page is wholly beyond the file's end.
+pub fn only_pages_beyond_the_end_fault(
+  edit machine: Machine,
+  mapping: Mapping,
+  calls: [Call],
+  at: Size,
+) -> Bool {
+  require at < mapping.size
+  claim if succeeds { result }
+
+  map_and_call(edit machine, mapping, calls)
+  offset = mapping.offset + at
+  proof place_is_remainder(offset, machine.page_size())
+  is_beyond = offset - offset % machine.page_size() >= machine.file_size(mapping.file)
+  _ = machine.load(mapping.space, mapping.address + at, 1) catch fault {
+    return is_beyond and fault == Fault { address: mapping.address + at, kind: :beyond_end }
+  }
+
+  not is_beyond
+}
+
+// What's regained is zeros in the file, on the disk and in any mapping.
+pub fn regained_part_is_zeros(
+  edit machine: Machine,
+  mapping: Mapping,
+  calls: [Call],
+  at: Size,
+  shorter: Size,
+  longer: Int,
+) -> Bool {
+  require at < mapping.size
+  claim if succeeds { result }
+
+  map_and_call(edit machine, mapping, calls)
+  offset = mapping.offset + at
+  if not (shorter < machine.file_size(mapping.file) and shorter <= offset < longer) { return true }
+
+  machine.truncate(mapping.file, shorter)
+  machine.truncate(mapping.file, longer)
+  machine.read(mapping.file, offset, 1) == [0]
+    and machine.read_disk(mapping.file, offset, 1) == [0]
+    and machine.load(mapping.space, mapping.address + at, 1) == [0]
+}
+
+// After a flush, the disk has all that the file had, and there's nothing left to write.
+pub fn flush_loses_no_write(edit machine: Machine, file: FileId, offset: Int, count: Int) -> Bool {
+  claim if succeeds { result }
+
+  bytes = machine.read(file, offset, count)
+  machine.flush(file)
+  on_disk = machine.read_disk(file, offset, count)
+  again = machine.flush(file)
+  prove every run in again {
+    any other in again { other.offset <= run.offset < other.offset + other.size }
+  }
+
+  prove every run in again { page_at(run.offset, machine.page_size()) < 0 }
+  on_disk == bytes and again.is_empty()
+}
+
+// Adds a mapping, and then makes the calls, except for any that would remove it.
+fn map_and_call(edit machine: Machine, mapping: Mapping, calls: [Call]) {
+  claim if succeeds {
+    machine.has_mapping(mapping) and lines_up(mapping, machine.page_size())
+  }
+
+  machine.map(mapping)
+  for call in calls {
+    invariant machine.has_mapping(mapping) and machine.page_size() == (old machine).page_size()
+
+    make(edit machine, call, mapping) catch _ { continue }
+  }
+}
+
+fn make(edit machine: Machine, call: Call, kept: Mapping) {
+  claim machine.page_size() == (old machine).page_size()
+  claim if (old machine).has_mapping(kept) { machine.has_mapping(kept) }
+
+  match call {
+    :write(file, offset, bytes) => machine.write(file, offset, bytes)
+    :truncate(file, size) => machine.truncate(file, size)
+    :flush(file, offset, size) => _ = machine.flush_range(file, offset, size)
+    :sync(space, address, size) => _ = machine.sync(space, address, size)
+    :load(space, address, size) => _ = machine.load(space, address, size)
+    :store(space, address, bytes) => machine.store(space, address, bytes)
+    :map(mapping) => machine.map(mapping)
+    :remove_file(file) => machine.remove_file(file)
+    :remove_space(space) => if space != kept.space { machine.remove_space(space) }
+  }
+}
+
+// A mapping's addresses and its offsets cross into new pages together.
+spec fn lines_up(mapping: Mapping, page_size: PageSize) -> Bool {
+  mapping.address >= 0 and mapping.offset >= 0 and every at in 0..mapping.size {
+    place_in_page(mapping.address + at, page_size) == place_in_page(mapping.offset + at, page_size)
+      and page_at(mapping.address + at, page_size) - page_at(mapping.address, page_size)
+        == page_at(mapping.offset + at, page_size) - page_at(mapping.offset, page_size)
+  }
+}

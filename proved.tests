@@ -1,0 +1,37 @@
+// A law says nothing about a run in which one of its calls fails, so this shows that they can
+// succeed.
+
+import ./filemap { Sharing }
+
+test "each law holds of a run that gets to its end" {
+  var machine = Machine.new(4)
+  file = machine.create_file()
+  (space, other) = (machine.create_space(), machine.create_space())
+  machine.map(Mapping { space: other, address: 0, size: 8, file, sharing: :shared })
+  mapping = Mapping { space, address: 8, size: 12, file, sharing: each(Sharing.all) }
+  calls: List<Call> = [
+    :write(file, 0, copy "abcdefghij".bytes),
+    :flush(file, 0, 4),
+    :load(space, 8, 12),
+    :store(space, 13, copy "XY".bytes),
+    :sync(space, 8, 8),
+    :map(mapping),
+    :remove_file(file),
+    :remove_space(space),
+    :truncate(file, 7),
+  ]
+
+  expect match (mapping.sharing, each(0..5)) {
+    (:shared, 0) => shared_mapping_agrees_with_read(edit machine, mapping, calls, each(5, 7))
+    (:shared, 1) => shared_store_is_read(edit machine, mapping, calls, each(5, 7), '!')
+    (:private, 0) => private_store_reaches_no_file(edit machine, mapping, calls, 1, '!', file, 1)
+    (:private, 1) =>
+      private_store_reaches_no_mapping(edit machine, mapping, calls, 1, '!', other, 1)
+    (_, 2) => only_pages_beyond_the_end_fault(edit machine, mapping, calls, each(7, 8))
+    (_, 3) => regained_part_is_zeros(edit machine, mapping, calls, 5, each(0, 5), 12)
+    else => {
+      machine.write(file, 3, "abc")
+      flush_loses_no_write(edit machine, file, 0, 99)
+    }
+  }
+}
