@@ -4,7 +4,7 @@
 // when the page is first dirtied, and writing the page back just gives that frame up.
 
 import idmap { Id }
-import ./frames { Frame, Frames, Holder, zero_frame }
+import ./frames { Frame, Frames, Holder, same_frames, zero_frame }
 import ./intervals { Interval, IntervalTree }
 import ./page_map { Page, PageMap }
 import ./paging { page_at, page_start, place_in_page }
@@ -153,15 +153,18 @@ pub fn File.first_dirty_run(self, first: Page, end: Page) -> PageRange? {
       and (run.end == end or not @is_dirty(run.end))
   }
 
-  (start, _) = try @dirty.first_in(first, end)
-  var next = start + 1
-  while next < end and @dirty.get(next) is not none {
+  found = try @dirty.first_stretch(first, end)
+  start = found.first
+  var next = start + found.values.size
+  while next < end
+      and @dirty.get(next) is not none
+      and @dirty.first_stretch(next, end) is some(more) {
     invariant start < next <= end
     invariant every page: Int {
       if start <= page < next { @is_dirty(page) }
     }
 
-    next += 1
+    next += more.values.size
   }
 
   PageRange { first: start, end: next }
@@ -235,27 +238,21 @@ fn release_pages(edit held: PageMap<Frame>, edit frames: Frames, pages: PageRang
     held.at(page) == if pages.has(page) { none } else { (old held).at(page) }
   }
 
-  claim every frame: Frame, i: Int { frames.byte(frame, i) == (old frames).byte(frame, i) }
-  claim every frame: Frame {
-    if (old frames).holder(frame) is some(holder) {
-      frames.holder(frame) == holder
-        or (pages.has(holder.page()) and (old held).at(holder.page()) == frame)
-    }
-  }
+  claim has_released(frames, old frames, old held, pages.first, pages.end)
 
   var from = pages.first
-  while held.first_in(from, pages.end) is some((page, frame)) {
+  while held.first_stretch(from, pages.end) is some(found) {
     invariant from == pages.first or pages.first < from <= pages.end
-    invariant every other: Frame, i: Int { frames.byte(other, i) == (old frames).byte(other, i) }
-    invariant every other: Frame {
-      if (old frames).holder(other) is some(holder) {
-        frames.holder(other) == holder
-          or (pages.first <= holder.page() < from and held.at(holder.page()) == other)
-      }
+    invariant has_released(frames, old frames, held, pages.first, from)
+
+    for i, frame in found.values {
+      invariant has_released(frames, old frames, held, pages.first, found.first + i)
+
+      prove held.at(found.first + i) == frame
+      frames.release(frame)
     }
 
-    frames.release(frame)
-    from = page + 1
+    from = found.first + found.values.size
   }
 
   held.remove_in(pages.first, from)
@@ -342,6 +339,22 @@ pub spec fn spares_others(frames: Frames, before: Frames, id: Id<File>) -> Bool 
     if before.holder(frame) is some(holder) and holder.file() != id {
       frames.holder(frame) == holder
         and every i: Int { frames.byte(frame, i) == before.byte(frame, i) }
+    }
+  }
+}
+
+// No byte has changed, and no frame has lost its holder but those that `held` has in first..end.
+spec fn has_released(
+  frames: Frames,
+  before: Frames,
+  held: PageMap<Frame>,
+  first: Int,
+  end: Int,
+) -> Bool {
+  same_frames(frames, before) and every frame: Frame {
+    if before.holder(frame) is some(holder) {
+      frames.holder(frame) == holder
+        or (first <= holder.page() < end and held.at(holder.page()) == frame)
     }
   }
 }

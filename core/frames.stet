@@ -217,3 +217,8 @@ spec fn is_accounted_for(
       every i in 0..j { vacant[i] != vacant[j] }
     }
 }
+
+pub spec fn same_frames(now: Frames, before: Frames) -> Bool {
+  now.page_size == before.page_size
+    and every frame: Frame, i: Int { now.byte(frame, i) == before.byte(frame, i) }
+}

@@ -16,6 +16,9 @@ type Slot = Int where 0 <= it < leaf_size
 // Bit i of `present` says whether values[i] is in use.
 type Leaf<T: Plain> { present: u64, values: [T; leaf_size] }
 
+// The values of some neighboring pages, from `first` on.
+pub data Stretch<T: Plain> { first: Page, values: [T] }
+
 // `order` has the same keys as `leaves`, and no leaf is empty.
 //
 // `hints` plays the part of a TLB. For the low bits of a key, it guesses where that leaf is in
@@ -188,29 +191,18 @@ fn PageMap.update_in_leaf<T: Plain + Equal>(
   count
 }
 
-// The first page in first..end that has a value, and that value.
-pub inline fn PageMap.first_in(self, first: Page, end: Page) -> (Page, T)? {
-  claim if result is some((page, value)) {
-    first <= page < end and identical(@at(page), some(value))
-  }
-
+// The first page in first..end that has a value, along with those that follow it in its leaf with
+// no gap. A walk goes a stretch at a time, so that it doesn't look up each page.
+pub fn PageMap.first_stretch(self, first: Page, end: Page) -> Stretch<T>? {
   claim every page: Int {
-    if first <= page < (result?.0 else end) { @at(page) is none }
+    if first <= page < (result?.first else end) { @at(page) is none }
   }
 
-  if first >= end { return none }
-
-  // This keeps a walk over a dense range fast.
-  if @get(first) is some(value) { (first, value) } else { @search(first, end) }
-}
-
-fn PageMap.search(self, first: Page, end: Page) -> (Page, T)? {
-  claim if result is some((page, value)) {
-    first <= page < end and identical(@at(page), some(value))
-  }
-
-  claim every page: Int {
-    if first <= page < (result?.0 else end) { @at(page) is none }
+  claim if result is some(found) {
+    first <= found.first < found.first + found.values.size <= end
+      and every page in found.first..found.first + found.values.size {
+        identical(@at(page), some(found.values[page - found.first]))
+      }
   }
 
   var from = first
@@ -225,7 +217,10 @@ fn PageMap.search(self, first: Page, end: Page) -> (Page, T)? {
       leaf = @leaves.value_at(position)
       if first_slot_from(leaf.present, from & (leaf_size - 1)) is some(slot) {
         page = key * leaf_size + slot
-        return if page < end { (page, leaf.values[slot]) } else { none }
+        if page >= end { return none }
+
+        gap = first_gap_from(leaf.present, slot)
+        return Stretch { first: page, values: leaf.values[slot..min(gap, end - key * leaf_size)] }
       }
     }
 
@@ -289,6 +284,16 @@ fn first_slot_from(present: u64, from: Slot) -> Slot? {
 
   later = present & ~slots_below(from)
   if later == 0 { none } else { later.trailing_zeros() }
+}
+
+// The first slot from `from` on that's not in use, or else the leaf's end.
+fn first_gap_from(present: u64, from: Slot) -> Int {
+  claim from <= result <= leaf_size and (result > from or not has_slot(present, from))
+  claim every slot in 0..leaf_size {
+    if from <= slot < result { has_slot(present, slot) }
+  }
+
+  (~present & ~slots_below(from)).trailing_zeros()
 }
 
 // The claims above are written in these terms.

@@ -5,6 +5,16 @@ const pages: List<Page> = [0, 1, 62, 63, 64, 65, 127, 128, 640, far, far + 1, In
 type Pick = Int where 0 <= it < 12
 type Step = put(Pick, u8) | drain(Pick, Pick) | halve_and_drop_odd(Pick, Pick)
 
+fn walk(table: PageMap<u8>, first: Page, end: Page) -> List<(Int, u8)> {
+  var visited = List<(Int, u8)>(), from = first
+  while table.first_stretch(from, end) is some(found) {
+    for i, value in found.values { visited.push((found.first + i, value)) }
+    from = found.first + found.values.size
+  }
+
+  visited
+}
+
 test "a PageMap agrees with a plain Map" (steps: List<Step>) {
   var table = PageMap<u8>.new(), model = Map<Int, u8>()
   for step in steps {
@@ -14,13 +24,7 @@ test "a PageMap agrees with a plain Map" (steps: List<Step>) {
         model[pages[pick]] = value
       }
       :drain(from, to) => {
-        var drained = List<(Int, u8)>()
-        var next = pages[from]
-        while table.first_in(next, pages[to]) is some((page, value)) {
-          drained.push((page, value))
-          next = page + 1
-        }
-
+        drained = walk(table, pages[from], pages[to])
         table.remove_in(pages[from], pages[to])
         inside = model.keys().filter(page => pages[from] <= page < pages[to]).sorted()
         expect drained == inside.map(page => (page, model[page]))
@@ -29,11 +33,8 @@ test "a PageMap agrees with a plain Map" (steps: List<Step>) {
       :halve_and_drop_odd(from, to) => {
         count = model.count((page, value) => pages[from] <= page < pages[to] and value > 0)
         expect table.update_in(pages[from], pages[to], value => value / 2) == count
-        var next = pages[from]
-        while table.first_in(next, pages[to]) is some((page, value)) {
+        for (page, value) in walk(table, pages[from], pages[to]) {
           if value % 2 == 1 { table.remove_in(page, page + 1) }
-
-          next = page + 1
         }
 
         for page in model.keys().filter(page => pages[from] <= page < pages[to]) {
