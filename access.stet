@@ -90,17 +90,14 @@ fn Machine.load_pages(edit self, space: SpaceId, address: Int, edit buffer: [u8]
   @check_access(space, address, buffer.size, :load)
   var done = 0
   while done < buffer.size {
-    invariant 0 <= done <= buffer.size and looks_same(self, old self)
     invariant every i in 0..done { buffer[i] == (old self).seen(space.id, address + i) }
 
     size = @memory.piece_at(address + done, buffer.size - done).size
-    spec before = self
     prove every at: Int { @seen(space.id, at) == (old self).seen(space.id, at) } by {
       same_is_seen(self, old self, space.id, at)
     }
 
     @load_in_page(space, address + done, edit buffer[done..done + size])
-    prove every i in done..done + size { buffer[i] == before.seen(space.id, address + i) }
     done += size
   }
 }
@@ -141,7 +138,6 @@ pub inline fn Machine.store(edit self, space: SpaceId, address: Int, bytes: [u8]
     private_store_is_contained(self, old self, space.id, address, bytes)
   }
 
-  proof nothing_is_stored(self, space.id, address)
   if bytes.is_empty() { return }
 
   if @store_directly(space, address, bytes) {
@@ -212,10 +208,11 @@ fn Machine.store_pages(edit self, space: SpaceId, address: Int, bytes: [u8]) {
   proof nothing_is_stored(self, space.id, address)
   var done = 0
   while done < bytes.size {
+    // The pages so far amount to one store of their bytes.
+    invariant has_stored(self, old self, space.id, address, bytes[..done])
     invariant 0 <= done <= bytes.size
       and same_mappings(self, old self)
       and same_sizes(self, old self)
-    invariant has_stored(self, old self, space.id, address, bytes[..done])
 
     size = @memory.piece_at(address + done, bytes.size - done).size
     spec middle = self

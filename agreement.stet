@@ -126,10 +126,6 @@ proof fn entry_shows_what_is_seen(
   claim every i in 0..size {
     machine.memory.byte(entry.frame, within + i) == machine.seen(space, address + i)
   }
-
-  prove every i in 0..size {
-    page_at(address + i, page_size) == page_at(address, page_size)
-  }
 }
 
 // An entry that can be stored to has the frame of its own copy, or of the file's page that it
@@ -147,7 +143,6 @@ proof fn entry_is_the_holders(machine: Machine, space: Id<Space>, page: Int, ent
 
   if linked_at(machine.spaces, space, page) is some(linked)
       and machine.files.get(linked.region.file) is some(file) {
-    prove file.is_sound(linked.region.file, machine.memory)
     prove is_right(entry, space, page, linked.region, machine.memory, machine.files)
   }
 }

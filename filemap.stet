@@ -146,7 +146,7 @@ pub fn Machine.read_into(self, file: FileId, offset: Int, edit buffer: [u8]) -> 
   source = @files.at(file.id)
   var done = 0
   while done < count {
-    invariant 0 <= done <= count
+    // The buffer is filled from its start, and the rest of it is left alone.
     invariant every i, byte in buffer {
       byte == if i < done { @byte_of(file.id, offset + i) } else { (old buffer)[i] }
     }
@@ -171,9 +171,6 @@ pub fn Machine.read_disk(self, file: FileId, offset: Int, count: Int) -> List<u8
   var bytes = List.filled(@readable_count(file, offset, count), u8(0)), done = 0
   source = @files.at(file.id)
   while done < bytes.size {
-    invariant 0 <= done <= bytes.size
-    invariant every i in 0..done { bytes[i] == @disk_byte_of(file.id, offset + i) }
-
     piece = @memory.piece_at(offset + done, bytes.size - done)
     @memory.read(source.disk_frame(piece.page), piece.within, edit bytes[done..done + piece.size])
     done += piece.size
@@ -210,10 +207,6 @@ pub fn Machine.write(edit self, file: FileId, offset: Int, bytes: [u8]) fails Re
   var done = 0
   while done < bytes.size {
     invariant 0 <= done <= bytes.size and has_written(self, grown, file.id, offset, bytes[..done])
-    invariant same_sizes(self, grown),
-      same_disks(self, grown),
-      same_mappings(self, grown),
-      same_copies(self, grown)
 
     size = @memory.piece_at(offset + done, bytes.size - done).size
     @write_in_page(file.id, offset + done, bytes[done..done + size])

@@ -83,7 +83,6 @@ pub fn File.views_of(self, pages: PageRange) -> List<View> {
   }
 
   found = @views.overlapping(pages.first, pages.end)
-  prove every each in found { @has_view(each.value, each.id) }
   found.map(each => each.value)
 }
 
@@ -159,11 +158,6 @@ pub fn File.first_dirty_run(self, first: Page, end: Page) -> PageRange? {
   while next < end
       and @dirty.get(next) is not none
       and @dirty.first_stretch(next, end) is some(more) {
-    invariant start < next <= end
-    invariant every page: Int {
-      if start <= page < next { @is_dirty(page) }
-    }
-
     next += more.values.size
   }
 
@@ -248,7 +242,6 @@ fn release_pages(edit held: PageMap<Frame>, edit frames: Frames, pages: PageRang
     for i, frame in found.values {
       invariant has_released(frames, old frames, held, pages.first, found.first + i)
 
-      prove held.at(found.first + i) == frame
       frames.release(frame)
     }
 

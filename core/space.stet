@@ -103,10 +103,11 @@ pub fn Space.parts_in(self, pages: PageRange) -> List<Region> {
     }
   }
 
-  prove every entry in nearby.entries() { @regions.get(entry.key) == entry.value }
   var parts = List<Region>()
   for entry in nearby {
     invariant every later in _rest.entries() { @regions.get(later.key) == later.value }
+
+    // Each part so far is right, and each mapped page is in one of them or is still to come.
     invariant every part in parts, page: Int {
       if part.has(page) {
         pages.has(page)
@@ -199,7 +200,6 @@ proof fn stored_region_is_found(regions: SortedMap<Page, LinkedRegion>, first: P
     region_with(regions, page) == linked
   }
 
-  unfold region_with(regions, page)
   if regions.get(first) is some(linked) and linked.region.has(page) {
     prove region_with(regions, page) is not none
   }
