@@ -1,6 +1,7 @@
 // An interval tree: an AVL tree in order of where each interval starts, in which each node also
 // knows how far the intervals below it reach. A search skips each subtree that can't overlap.
 
+import cost
 import ./page_map { Page }
 
 // The pages first..end. The id tells apart intervals that start together.
@@ -59,6 +60,10 @@ pub fn IntervalTree.overlapping(self, first: Page, end: Page) -> List<Interval<T
       == (@has(other) and first < end and other.first < end and first < other.end)
   }
 
+  // The work depends on what's found and on the tree's depth, and not on how many others it has.
+  claim cost.steps() <= 8 * (depth(@root) + 1) * (result.size + 1)
+
+  proof few_are_visited(@root, first, end)
   var found = List<Interval<T>>()
   if first < end { search(@root, first, end, edit found) }
   found
@@ -72,7 +77,12 @@ fn search<T: Plain>(tree: Box<Node<T>>?, first: Page, end: Page, edit found: Lis
         or (holds(tree, other) and other.first < end and first < other.end))
   }
 
+  claim cost.steps() <= 4 * visits(tree, first, end)
+  claim found.size == old found.size + matches(tree, first, end)
+
   node = tree else return
+  proof if node.reach <= first { none_match(tree, first, end) }
+  proof if node.interval.first >= end { none_match(node.right, first, end) }
   if node.reach <= first { return }
 
   search(node.left, first, end, edit found)
@@ -226,6 +236,34 @@ fn reach_of<T: Plain>(tree: Box<Node<T>>?) -> Page { tree?.reach else 0 }
 
 pub spec fn IntervalTree.has(self, interval: Interval<T>) -> Bool { holds(@root, interval) }
 
+spec fn depth<T: Plain>(tree: Box<Node<T>>?) -> Int {
+  claim result >= 0
+
+  node = tree else return 0
+  1 + max(depth(node.left), depth(node.right))
+}
+
+// How many intervals overlap first..end.
+spec fn matches<T: Plain>(tree: Box<Node<T>>?, first: Int, end: Int) -> Int {
+  claim result >= 0
+
+  node = tree else return 0
+  Int(node.interval.first < end and first < node.interval.end)
+    + matches(node.left, first, end)
+    + matches(node.right, first, end)
+}
+
+// How many subtrees a search has to look at.
+spec fn visits<T: Plain>(tree: Box<Node<T>>?, first: Int, end: Int) -> Int {
+  claim result >= 1
+
+  node = tree else return 1
+  if node.reach <= first { return 1 }
+  1
+    + visits(node.left, first, end)
+    + if node.interval.first < end { visits(node.right, first, end) } else { 0 }
+}
+
 spec fn is_listed<T: Plain>(list: [Interval<T>], interval: Interval<T>) -> Bool {
   any each in list { identical(each, interval) }
 }
@@ -239,12 +277,13 @@ spec fn has_same_intervals<T: Plain>(a: Box<Node<T>>, b: Box<Node<T>>) -> Bool {
   every other: Interval<T> { holds(some(a), other) == holds(some(b), other) }
 }
 
-// Every node is in order, and reaches as far as each interval below it.
+// Every node is in order, and reaches just as far as the intervals below it.
 spec fn is_searchable<T: Plain>(tree: Box<Node<T>>?) -> Bool {
   node = tree else return true
   is_searchable(node.left)
     and is_searchable(node.right)
     and divides(node)
+    and node.reach == max(node.interval.end, max(reach_of(node.left), reach_of(node.right)))
     and every other: Interval<T> {
       if holds(tree, other) { other.end <= node.reach }
     }
@@ -259,5 +298,43 @@ spec fn divides<T: Plain>(node: Box<Node<T>>) -> Bool {
   every other: Interval<T> {
     (if holds(node.left, other) { is_before(other.first, other.id, node.interval) })
       and (if holds(node.right, other) { is_before(node.interval.first, node.interval.id, other) })
+  }
+}
+
+proof fn none_match<T: Plain>(tree: Box<Node<T>>?, first: Int, end: Int) {
+  require every other: Interval<T> {
+    if holds(tree, other) { other.first >= end or other.end <= first }
+  }
+
+  claim matches(tree, first, end) == 0
+
+  if tree is some(node) {
+    prove holds(tree, node.interval)
+    none_match(node.left, first, end)
+    none_match(node.right, first, end)
+  }
+}
+
+spec fn all_start_before<T: Plain>(tree: Box<Node<T>>?, end: Int) -> Bool {
+  every other: Interval<T> {
+    if holds(tree, other) { other.first < end }
+  }
+}
+
+// Each node that's visited is on the way to a match, or on the way to where the range ends.
+proof fn few_are_visited<T: Plain>(tree: Box<Node<T>>?, first: Page, end: Page) {
+  spec paths = matches(tree, first, end) + Int(not all_start_before(tree, end))
+
+  require is_searchable(tree)
+
+  claim reach_of(tree) <= first or paths >= 1
+  claim visits(tree, first, end) <= 1 + 2 * depth(tree) * paths
+
+  if tree is some(node) {
+    prove holds(tree, node.interval)
+    few_are_visited(node.left, first, end)
+    few_are_visited(node.right, first, end)
+    prove node.interval.first >= end or all_start_before(node.left, end)
+    prove not all_start_before(tree, end) or all_start_before(node.right, end)
   }
 }

@@ -57,26 +57,3 @@ test "an interval replaces one with the same start and id" {
   for end in [5, 9] { tree.add(Interval { first: 3, end, id: 1, value: () }) }
   expect tree.overlapping(0, 99).map(each => each.end) == [9]
 }
-
-// Spoils the intervals in each subtree that can't overlap first..end, so that they do overlap it.
-// The reaches stay as they were, so a search only meets these if it goes where it needn't.
-fn plant_decoys(edit tree: Box<Node<()>>?, first: Page, end: Page, is_skipped: Bool) {
-  edit node = tree else return
-  is_too_early = node.reach <= first
-  plant_decoys(edit node.left, first, end, is_skipped or is_too_early)
-  plant_decoys(
-    edit node.right,
-    first,
-    end,
-    is_skipped or is_too_early or node.interval.first >= end,
-  )
-  if is_skipped or is_too_early { node.interval = Interval { ..node.interval, first, end } }
-}
-
-test "a search skips the subtrees that end before its range, and those that start after it" {
-  var tree = IntervalTree<()>.new()
-  for id in 0..255 { tree.add(Interval { first: id, end: id + 2, id, value: () }) }
-  first = each(1, 64, 128, 200, 254)
-  plant_decoys(edit tree.root, first, first + 1, false)
-  expect tree.overlapping(first, first + 1).map(each => each.id) == [first - 1, first]
-}
