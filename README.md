@@ -65,19 +65,54 @@ These times are from `stet build bench/main.stet -o tmp/bench && tmp/bench`, on 
 | Map, unmap, or flush or cut off one page, among 100,000 mappings of a file | under 1 µs |
 
 ## What's proved
-- A load or a store that faults changes nothing, including the caller's buffer. Nor does a write,
-  truncate, map or unmap that's refused.
-- The interval tree returns exactly those of its intervals that overlap a range, and adding or
-  removing one leaves the others alone. That each mapping is put in the tree is only tested.
-- A range of a file's pages is translated to exactly the pages of a mapping that show it, and the
-  part of a mapping that's cut out for a range shows what it did before.
-- Gathering ascending pages into runs loses none, adds none, and leaves no two runs that could be
-  joined. Knowing which pages are dirty is only tested.
+These hold after any calls, for any page size and any number of mappings, and for a removed file that's
+still mapped.
+
+- **Shared mappings and reads agree.** A load through a shared mapping gets the file's bytes, as a
+  read does. A write or a shared store changes just the bytes that it names, and dirties just their
+  pages. A shared store drops any that are past the file's end.
+- **Private stores stay private.** They can be loaded back, and change no file, no disk and no other
+  address. A private mapping shows the file until it stores to a page, and keeps its copy until that's
+  unmapped or cut off.
+- **An access faults exactly when** it touches a page that's unmapped, wholly beyond the file's end, or
+  read-only for a store. The fault names the first such address and says why. Nothing changes then,
+  including the caller's buffer.
+- **Shortening a file erases just what's past its new end,** from the file, the disk and every private
+  copy, and extending it changes no byte. So a regained part is zeros, except for what was put there
+  after the shortening.
+- **A flush loses no write.** The disk then has the file's bytes for the pages that were asked for, and
+  is unchanged elsewhere. The runs from `flush` and `flush_range` are just the dirty pages, in order,
+  and no two could be joined. `sync` flushes just the pages that its range shows through shared
+  mappings, but the runs that it returns are only tested.
+- **Only the affected entries change.** `flush` and `flush_range` make just the shared entries of their
+  pages read-only, and a truncate drops or trims just the entries that show what's lost.
+- **Every mapping is found.** `mappings_of` lists each mapping that shows some of a range, and no other.
+  The work of a search of the interval tree is at most in proportion to the tree's depth, for each
+  mapping that's found and one more. That's in Stet's model of steps. That the tree stays shallow is
+  only tested.
+- **Mapping and unmapping change only their own pages,** and no byte of a file that still exists. A
+  file is never freed while it's mapped.
+- **A call is refused exactly when** its numbers are bad or its mapping overlaps another, and then it
+  changes nothing.
+
+proved.stet has short laws for the first five, which compare real calls. The exact claims are on each
+call, in the terms of meaning.stet and storing.stet, and agreement.stet says what every Machine keeps
+true between calls. The proofs rely on the claims of Stet's own maps and lists.
+
+## What's checked at run time
+The proofs are about calls that return, and the package isn't proved free of panics or of endless
+loops. An id that's gone, the limit of 2^32 frames, and the indexes and sums that the compiler can't
+prove are checked at run time, and panic.
 
 ## What's only tested
-Everything else, including the main rules: that shared mappings and reads agree, that private stores
-stay private, which accesses fault, that a regained part is zeros, and that a flush loses nothing.
+- `counts`, and that a load, a store or a write takes no more page faults and drops no more entries
+  than it needs to.
+- `frames_in_use`, that no frame is lost, and that a removed file goes when its last mapping does.
+- Which `Refusal` a call gives, what `mappings_in` lists, and the order of `mappings_of`.
+- The runs that `sync` returns, and their order.
+- That the interval tree stays balanced. The times above are only measured.
+
 tests/model.tests takes random steps in the package and in a plain byte-by-byte version, and compares
-every file, disk and mapping after each one. Other tests check that the tree stays balanced and that
-unaffected entries are left alone, and test/large.stet tries large sizes. The package isn't proved
-free of panics: indexes and sums that the compiler can't prove are checked at run time.
+every file, disk, mapping and count after each one. tests/scale.tests has large pages and pages that
+many mappings show, tests/extremes.tests looks for panics at the edges of an Int, and test/large.stet
+tries large sizes in built code.
