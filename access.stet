@@ -90,6 +90,7 @@ fn Machine.load_pages(edit self, space: SpaceId, address: Int, edit buffer: [u8]
   @check_access(space, address, buffer.size, :load)
   var done = 0
   while done < buffer.size {
+    // Filling an entry changes nothing that's seen, so each byte is as it was before the load.
     invariant every i in 0..done { buffer[i] == (old self).seen(space.id, address + i) }
 
     size = @memory.piece_at(address + done, buffer.size - done).size
@@ -205,14 +206,10 @@ fn Machine.store_pages(edit self, space: SpaceId, address: Int, bytes: [u8]) {
 
   @check_access(space, address, bytes.size, :store)
   prove @fault_in(space.id, page_at(address, @memory.page_size), :store) is none
-  proof nothing_is_stored(self, space.id, address)
   var done = 0
   while done < bytes.size {
     // The pages so far amount to one store of their bytes.
     invariant has_stored(self, old self, space.id, address, bytes[..done])
-    invariant 0 <= done <= bytes.size
-      and same_mappings(self, old self)
-      and same_sizes(self, old self)
 
     size = @memory.piece_at(address + done, bytes.size - done).size
     spec middle = self

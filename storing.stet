@@ -183,10 +183,6 @@ spec fn has_stored_piece(
     }
 }
 
-proof fn nothing_is_stored(machine: Machine, space: Id<Space>, address: Int) {
-  claim has_stored(machine, machine, space, address, [])
-}
-
 // Storing bytes[..done] and then the piece bytes[done..end] stores bytes[..end].
 proof fn pieces_add_up(
   now: Machine,
