@@ -87,9 +87,8 @@ still mapped.
 - **Only the affected entries change.** `flush` and `flush_range` make just the shared entries of their
   pages read-only, and a truncate drops or trims just the entries that show what's lost.
 - **Every mapping is found.** `mappings_of` lists each mapping that shows some of a range, and no other.
-  The work of a search of the interval tree is at most in proportion to the tree's depth, for each
-  mapping that's found and one more. That's in Stet's model of steps. That the tree stays shallow is
-  only tested.
+  A search of the interval tree compares at most 1 + 2 × depth × (found + 1) intervals' starts, however
+  many it holds. That the tree stays shallow is only tested.
 - **Mapping and unmapping change only their own pages,** and no byte of a file that still exists. A
   file is never freed while it's mapped.
 - **A call is refused exactly when** its numbers are bad or its mapping overlaps another, and then it

@@ -1,7 +1,6 @@
 // An interval tree: an AVL tree in order of where each interval starts, in which each node also
 // knows how far the intervals below it reach. A search skips each subtree that can't overlap.
 
-import cost
 import ./page_map { Page }
 
 // The pages first..end. The id tells apart intervals that start together.
@@ -60,8 +59,8 @@ pub fn IntervalTree.overlapping(self, first: Page, end: Page) -> List<Interval<T
       == (@has(other) and first < end and other.first < end and first < other.end)
   }
 
-  // The work depends on what's found and on the tree's depth, and not on how many others it has.
-  claim cost.steps() <= 8 * (depth(@root) + 1) * (result.size + 1)
+  // How many it looks at depends on what's found and on the tree's depth, and not on the rest.
+  claim Interval.starts_before.calls.size <= 1 + 2 * depth(@root) * (result.size + 1)
 
   proof few_are_visited(@root, first, end)
   var found = List<Interval<T>>()
@@ -77,7 +76,7 @@ fn search<T: Plain>(tree: Box<Node<T>>?, first: Page, end: Page, edit found: Lis
         or (holds(tree, other) and other.first < end and first < other.end))
   }
 
-  claim cost.steps() <= 4 * visits(tree, first, end)
+  claim Interval.starts_before.calls.size <= visits(tree, first, end)
   claim found.size == old found.size + matches(tree, first, end)
 
   node = tree else return
@@ -85,7 +84,7 @@ fn search<T: Plain>(tree: Box<Node<T>>?, first: Page, end: Page, edit found: Lis
   if node.reach <= first { return }
 
   search(node.left, first, end, edit found)
-  if node.interval.first >= end { return }
+  if not node.interval.starts_before(end) { return }
 
   if node.interval.end > first { found.push(node.interval) }
   search(node.right, first, end, edit found)
@@ -168,6 +167,9 @@ fn pop_first<T: Plain>(edit tree: Box<Node<T>>?) -> Interval<T>? {
   tree = node.right.take()
   interval
 }
+
+// A search asks this of each interval that it looks at, so its claims count the calls.
+fn Interval.starts_before(self, page: Page) -> Bool { @first < page }
 
 fn Interval.is_at(self, first: Page, id: Int) -> Bool { @first == first and @id == id }
 
