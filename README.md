@@ -96,7 +96,8 @@ still mapped.
 
 proved.stet has short laws for the first five, which compare real calls. The exact claims are on each
 call, in the terms of meaning.stet and storing.stet, and agreement.stet says what every Machine keeps
-true between calls. The proofs rely on the claims of Stet's own maps and lists.
+true between calls. The proofs rely on the claims of Stet's own maps and lists. The first `stet prove`
+of a program that imports the package repeats some of them, which takes about a minute.
 
 ## What's checked at run time
 The proofs are about calls that return, and the package isn't proved free of panics or of endless

@@ -228,6 +228,27 @@ proof fn pieces_add_up(
     }
   }
 
+  // The piece changes only the bytes that it hits.
+  prove every file: Id<File>, offset: Int {
+    now.byte_of(file, offset) == middle.byte_of(file, offset)
+      or before.is_hit(space, first, address + end, Place { file, offset })
+  }
+
+  // Those that it hits have its bytes.
+  prove every at in first..address + end {
+    if before.target_of(space, at) is some(place) {
+      now.byte_of(place.file, place.offset) == bytes[at - address]
+    }
+  }
+
+  // An earlier byte that the piece doesn't hit is still there.
+  prove every at in address..first {
+    if before.target_of(space, at) is some(place)
+        and not before.is_hit(space, at + 1, address + end, place) {
+      now.byte_of(place.file, place.offset) == middle.byte_of(place.file, place.offset)
+    }
+  }
+
   prove has_stored_in_files(now, before, space, address, bytes[..end])
   prove has_stored_in_copies(now, before, space, address, bytes[..end])
   prove has_dirtied_targets(now, before, space, address, address + end)
