@@ -65,6 +65,13 @@ test "a wild address or size faults, unless nothing is touched" {
   expect machine.load(space, 100, 1 << 50) fails Fault { address: 116, kind: :unmapped }
 }
 
+test "a load that's larger than any list still faults" {
+  var (machine, file) = machine_with("aaaabbbbccccdddd")
+  space = space_with(edit machine, file, :shared)
+  size = each((1 << 56) + 1, Int.max_value())
+  expect machine.load(space, 100, size) fails Fault { address: 116, kind: :unmapped }
+}
+
 test "failures say what went wrong" {
   expect "{Fault { address: 8, kind: :unmapped }}" == "fault at address 8: nothing is mapped there"
   expect "{Refusal.empty}" == "a mapping needs at least one byte"
