@@ -1,6 +1,6 @@
 // No claim rules out a panic, so this makes every call with numbers at the edges of an Int.
 
-import filemap { Machine, Mapping, Sharing }
+import filemap { Fault, Machine, Mapping, Sharing, SpaceId }
 import random { Rng }
 
 // A number that's near 0, near the largest Int, or negative.
@@ -15,6 +15,13 @@ fn extreme(edit rng: Rng, page_size: Int) -> Int {
   }
 }
 
+// Whether an access has to fault, judging by its last byte alone.
+fn ends_badly(edit machine: Machine, space: SpaceId, start: Int, size: Int) -> Bool {
+  last = start.checked_add(size - 1) else return true
+  _ = machine.load(space, last, 1) catch _ { return true }
+  false
+}
+
 test "no offset, address or size makes a call panic or lose a frame" (seed: u32) {
   var rng = random.new(seed)
   page_size = [1, 4, 256][rng.below(3)]
@@ -26,7 +33,7 @@ test "no offset, address or size makes a call panic or lose a frame" (seed: u32)
     offset = extreme(edit rng, page_size)
     sharing = Sharing.all[rng.below(2)]
     {
-      match rng.below(11) {
+      match rng.below(12) {
         0 => machine.write(file, start, bytes)
         1 => machine.truncate(file, size)
         2 => _ = machine.flush_range(file, start, size)
@@ -36,8 +43,15 @@ test "no offset, address or size makes a call panic or lose a frame" (seed: u32)
         7 => machine.store(space, start, bytes)
         8 => _ = machine.load(space, start, bytes.size)
         9 => {
-          in_file = machine.read(file, start, bytes.size)
-          expect machine.read_disk(file, start, bytes.size).size == in_file.size
+          is_near_end = start >= machine.file_size(file) - 3 * page_size
+          for count in [bytes.size, if is_near_end { size } else { 0 }] {
+            in_file = machine.read(file, start, count)
+            expect machine.read_disk(file, start, count).size == in_file.size
+          }
+        }
+        // A huge load that's allowed would need more memory than the host has.
+        10 => if size > 0 and ends_badly(edit machine, space, start, size) {
+          expect machine.load(space, start, size) fails Fault { .. }
         }
         else => for found in machine.mappings_of(file, start, size) {
           expect machine.mappings_in(space).has(found)
