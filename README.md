@@ -43,7 +43,8 @@ The demo adds a private mapping, and shortens the file: `stet build demo/main.st
 | `mappings_in`, `mappings_of` | | List a space's mappings, or all those of some of a file's pages. |
 | `counts`, `frames_in_use` | | Page faults, entries that were taken back, and memory. |
 
-A bad offset, size or mapping fails with a `Refusal`. The id of something that's gone panics.
+A bad offset, size or mapping fails with a `Refusal`, except that `load` only fails with a `Fault`, so
+a negative size for it panics. The id of something that's gone panics too.
 NOTES.md has the finer rules, such as what happens in a file's last page. There's no fork, mprotect,
 anonymous memory or eviction. All of a file's data stays in memory, and freed pages are reused but
 not given back to the host until the Machine is dropped.

@@ -19,8 +19,10 @@ Fault is Shown {
 type Access = load | store
 
 // Returns the bytes at an address. They may cross pages and mappings.
-pub fn Machine.load(edit self, space: SpaceId, address: Int, size: Size) -> List<u8> fails Fault {
+pub fn Machine.load(edit self, space: SpaceId, address: Int, size: Int) -> List<u8> fails Fault {
   spec end = address + size
+
+  require size >= 0
 
   claim succeeds == (old self).allows(space.id, address, end, :load)
   claim if fails fault {
@@ -238,7 +240,7 @@ fn Machine.store_in_page(edit self, space: SpaceId, address: Int, bytes: [u8]) {
 }
 
 // Fails with the first fault that an access would meet. It takes a step for each region.
-fn Machine.check_access(self, space: SpaceId, address: Int, size: Size, access: Access) {
+fn Machine.check_access(self, space: SpaceId, address: Int, size: Int, access: Access) {
   proved require size > 0
   claim succeeds == @allows(space.id, address, address + size, access)
   claim if fails fault {
