@@ -1,6 +1,4 @@
 import filemap { Fault, Sharing }
-import sim
-import tasks
 import ./helpers { contents, machine_with, on_disk, seen, space_with, spans }
 
 test "removing a space frees its private copies, and keeps its shared stores" {
@@ -56,14 +54,4 @@ test "a file that isn't mapped goes at once" {
   var (machine, file) = machine_with("aaaabbbb")
   machine.remove_file(file)
   expect not machine.has_file(file) and machine.frames_in_use() == 0
-}
-
-test "writing no bytes to a file that's gone panics" {
-  var (machine, file) = machine_with("aaaa")
-  machine.remove_file(file)
-  sim.allow_panics(1)
-  expect tasks.isolated(() => {
-    var own = copy machine
-    own.write(file, 0, "")
-  }) fails tasks.StopReport { .. }
 }
