@@ -22,7 +22,7 @@ type Access = load | store
 pub fn Machine.load(edit self, space: SpaceId, address: Int, size: Int) -> List<u8> fails Fault {
   spec end = address + size
 
-  require size >= 0
+  require @has_space(space), size >= 0
 
   claim succeeds == (old self).allows(space.id, address, end, :load)
   claim if fails fault {
@@ -125,6 +125,8 @@ fn Machine.load_in_page(edit self, space: SpaceId, address: Int, edit buffer: [u
 // size: in a shared mapping, bytes that are past the end but within the last page are dropped.
 pub inline fn Machine.store(edit self, space: SpaceId, address: Int, bytes: [u8]) fails Fault {
   spec end = address + bytes.size
+
+  require @has_space(space)
 
   claim succeeds == (old self).allows(space.id, address, end, :store)
   claim if fails fault {

@@ -186,6 +186,7 @@ fn Machine.readable_count(self, file: FileId, offset: Int, count: Int) -> Int {
 
 // Writes bytes, and extends the file if they go past its end. Any gap reads as zeros.
 pub fn Machine.write(edit self, file: FileId, offset: Int, bytes: [u8]) fails Refusal {
+  require @has_file(file)
   claim fails == (offset < 0 or offset + bytes.size > Int.max_value())
   claim if fails { identical(self, old self) }
   claim if succeeds { has_written(self, old self, file.id, offset, bytes) }
