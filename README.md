@@ -86,7 +86,8 @@ still mapped.
   and no two could be joined. `sync` flushes just the pages that its range shows through shared
   mappings, but the runs that it returns are only tested.
 - **Only the affected entries change.** `flush` and `flush_range` make just the shared entries of their
-  pages read-only, and a truncate drops or trims just the entries that show what's lost.
+  pages read-only, and a truncate drops or trims just the entries that show what's lost. A flush only
+  searches for the mappings of the pages that it writes, and a truncate for those of pages that it cuts.
 - **Every mapping is found.** `mappings_of` lists each mapping that shows some of a range, and no other.
   A search of the interval tree compares at most 1 + 2 × depth × (found + 1) intervals' starts, however
   many it holds. That the tree stays shallow is only tested.

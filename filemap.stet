@@ -267,6 +267,15 @@ pub fn Machine.truncate(edit self, file: FileId, size: Int) fails Refusal {
       }
   }
 
+  // It only looks for the mappings of pages that lose some bytes.
+  claim before File.views_of(_, sought) {
+    every page: Int {
+      if sought.has(page) {
+        touches(size, (old self).size_of(file.id) else 0, page, old @memory.page_size)
+      }
+    }
+  }
+
   if size < 0 { fail :out_of_range }
 
   if size >= @file_size(file) { return @grow(file.id, size) }
@@ -310,6 +319,13 @@ pub fn Machine.flush_range(edit self, file: FileId, offset: Int, size: Int) -> i
 
 fn Machine.flush_pages(edit self, file: FileId, pages: PageRange) -> List<Run> {
   claim has_flushed(self, old self, file.id, pages), are_dirty_runs(result, old self, file, pages)
+
+  // It only looks for the mappings of pages that it writes back.
+  claim before File.views_of(_, sought) {
+    every page: Int {
+      if sought.has(page) { pages.has(page) and (old self).is_dirty(file.id, page) }
+    }
+  }
 
   var runs = List<Run>(), from = pages.first
   while @files.at(file.id).first_dirty_run(from, pages.end) is some(dirty) {
