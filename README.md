@@ -91,8 +91,8 @@ still mapped.
 - **Every mapping is found.** `mappings_of` lists each mapping that shows some of a range, and no other.
   A search of the interval tree compares at most 1 + 2 × depth × (found + 1) intervals' starts, however
   many it holds. That the tree stays shallow is only tested.
-- **Mapping and unmapping change only their own pages,** and no byte of a file that still exists. A
-  file is never freed while it's mapped.
+- **Mapping and unmapping change only their own pages,** and no byte of a file that still exists.
+- **A file or a space only goes if it's removed,** and a file is never freed while it's mapped.
 - **A call is refused exactly when** its numbers are bad or its mapping overlaps another, and then it
   changes nothing.
 

@@ -59,6 +59,17 @@ pub type Machine {
   claim views_match_regions(@files, @spaces)
   claim regions_fit(@memory.page_size, @spaces)
   claim entries_are_right(@memory, @files, @spaces)
+  // Nothing goes unless it's removed.
+  claim every method except [remove_file] {
+    every file: Id<File> {
+      if (old self).is_kept(file) { @is_kept(file) }
+    }
+  }
+  claim every method except [remove_space] {
+    every space: Id<Space> {
+      if (old @spaces).has(space) { @spaces.has(space) }
+    }
+  }
 
 pub fn Machine.new(page_size: PageSize = 4096) -> Machine {
   claim result.page_size() == page_size
@@ -89,6 +100,10 @@ pub fn Machine.has_file(self, file: FileId) -> Bool { @files.has(file.id) }
 pub fn Machine.remove_file(edit self, file: FileId) {
   claim every other: Id<File> {
     same_file(self, old self, other) or (other == file.id and not @has_file(file))
+  }
+
+  claim every other: Id<File> {
+    @is_kept(other) == ((old self).is_kept(other) and other != file.id)
   }
 
   claim same_mappings(self, old self), same_copies(self, old self)
