@@ -82,9 +82,9 @@ still mapped.
   copy, and extending it changes no byte. So a regained part is zeros, except for what was put there
   after the shortening.
 - **A flush loses no write.** The disk then has the file's bytes for the pages that were asked for, and
-  is unchanged elsewhere. The runs from `flush` and `flush_range` are just the dirty pages, in order,
-  and no two could be joined. `sync` flushes just the pages that its range shows through shared
-  mappings, but the runs that it returns are only tested.
+  is unchanged elsewhere. `sync` asks for just the pages that its range shows through shared
+  mappings. The runs from `flush`, `flush_range` and `sync` are just the dirty pages among those, in
+  order for each file, and no two could be joined.
 - **Only the affected entries change.** `flush` and `flush_range` make just the shared entries of their
   pages read-only, and a truncate drops or trims just the entries that show what's lost. A flush only
   searches for the mappings of the pages that it writes, and a truncate for those of pages that it cuts.
@@ -111,7 +111,7 @@ prove are checked at run time, and panic.
   than it needs to.
 - `frames_in_use`, that no frame is lost, and that a removed file goes when its last mapping does.
 - Which `Refusal` a call gives, what `mappings_in` lists, and the order of `mappings_of`.
-- The runs that `sync` returns, and their order.
+- The order of the files in the runs that `sync` returns.
 - That the interval tree stays balanced. The times above are only measured.
 
 tests/model.tests takes random steps in the package and in a plain byte-by-byte version, and compares

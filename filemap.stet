@@ -334,6 +334,10 @@ pub fn Machine.flush_range(edit self, file: FileId, offset: Int, size: Int) -> i
 
 fn Machine.flush_pages(edit self, file: FileId, pages: PageRange) -> List<Run> {
   claim has_flushed(self, old self, file.id, pages), are_dirty_runs(result, old self, file, pages)
+  claim every run in result {
+    page_start(pages.first, @memory.page_size) <= run.offset
+      and run.offset + run.size <= page_start(pages.end, @memory.page_size)
+  }
 
   // It only looks for the mappings of pages that it writes back.
   claim before File.views_of(_, sought) {

@@ -267,12 +267,43 @@ spec fn are_dirty_runs(runs: [Run], machine: Machine, file: FileId, pages: PageR
   (every run in runs {
     run.file == file and 0 <= run.offset < run.offset + run.size <= size
   })
-    and (every i in 1..runs.size { runs[i - 1].offset + runs[i - 1].size < runs[i].offset })
+    and runs_are_apart(runs)
     and every offset in 0..size {
       page = page_at(offset, machine.memory.page_size)
       (any run in runs { run.offset <= offset < run.offset + run.size })
         == (pages.has(page) and machine.is_dirty(file.id, page))
     }
+}
+
+// The runs cover just the bytes, in any file, whose pages were dirty and are now clean. No two
+// could be joined.
+spec fn are_cleaned_runs(runs: [Run], now: Machine, before: Machine) -> Bool {
+  (every run in runs {
+    0 <= run.offset < run.offset + run.size <= (before.size_of(run.file.id) else 0)
+  })
+    and runs_are_apart(runs)
+    and every file: Id<File>, offset: Int {
+      page = page_at(offset, before.memory.page_size)
+      if 0 <= offset < (before.size_of(file) else 0) {
+        is_in_run(runs, file, offset)
+          == (before.is_dirty(file, page) and not now.is_dirty(file, page))
+      }
+    }
+}
+
+spec fn is_in_run(runs: [Run], file: Id<File>, offset: Int) -> Bool {
+  any run in runs {
+    run.file.id == file and run.offset <= offset < run.offset + run.size
+  }
+}
+
+// Each file's runs are in order, with gaps between them.
+spec fn runs_are_apart(runs: [Run]) -> Bool {
+  every j in 0..runs.size {
+    every i in 0..j {
+      runs[i].file != runs[j].file or runs[i].offset + runs[i].size < runs[j].offset
+    }
+  }
 }
 
 // A range that starts at a page boundary, and whose end is an Int even when it's rounded up to one.
