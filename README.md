@@ -88,9 +88,10 @@ still mapped.
 - **Only the affected entries change.** `flush` and `flush_range` make just the shared entries of their
   pages read-only, and a truncate drops or trims just the entries that show what's lost. A flush only
   searches for the mappings of the pages that it writes, and a truncate for those of pages that it cuts.
-- **Every mapping is found.** `mappings_of` lists each mapping that shows some of a range, and no other.
-  A search of the interval tree compares at most 1 + 2 × depth × (found + 1) intervals' starts, however
-  many it holds. That the tree stays shallow is only tested.
+- **Every mapping is found.** `mappings_of` lists each mapping that shows some of a range, and
+  `mappings_in` each of a space's. They list them whole, and list no other. A search of the interval
+  tree compares at most 1 + 2 × depth × (found + 1) intervals' starts, however many it holds.
+  That the tree stays shallow is only tested.
 - **Mapping and unmapping change only their own pages,** and no byte of a file that still exists.
 - **A file or a space only goes if it's removed,** and a file is never freed while it's mapped.
 - **A call is refused exactly when** its numbers are bad or its mapping overlaps another, and then it
@@ -110,7 +111,8 @@ prove are checked at run time, and panic.
 - `counts`, and that a load, a store or a write takes no more page faults and drops no more entries
   than it needs to.
 - `frames_in_use`, that no frame is lost, and that a removed file goes when its last mapping does.
-- Which `Refusal` a call gives, what `mappings_in` lists, and the order of `mappings_of`.
+- Which `Refusal` a call gives.
+- The order of `mappings_in` and `mappings_of`, and that they list nothing twice.
 - The order of the files in the runs that `sync` returns.
 - That the interval tree stays balanced. The times above are only measured.
 

@@ -81,7 +81,7 @@ fn World.take_step(edit self, edit rng: Rng) {
     :replace_space => if rng.below(8) == 0 {
       @machine.remove_space(@spaces[space])
       @spaces[space] = @machine.create_space()
-      @plain.unmap(space, @plain.slots.keys().filter(key => key.0 == space).map(key => key.1))
+      @plain.unmap(space, @plain.mapped_pages(space))
     }
     :remove_file => if rng.below(4) == 0 {
       @machine.remove_file(@files[file])
@@ -180,6 +180,11 @@ fn World.compare(take self) {
   }
 
   for space in 0..2 {
+    // Each mapped page is listed once, in order.
+    listed = @machine.mappings_in(@spaces[space])
+      .flat_map(mapping => @plain.pages(mapping.address, mapping.size))
+    expect listed == @plain.mapped_pages(space).sorted()
+
     for page in first_page..first_page + 2 * space_pages {
       @load(space, page * page_size, page_size)
     }

@@ -43,6 +43,10 @@ fn PlainMachine.showing(self, file: Int, page: Int) -> List<(Int, Int)> {
   @slots.keys().filter(key => @slots[key].file == file and @slots[key].page == page)
 }
 
+pub fn PlainMachine.mapped_pages(self, space: Int) -> List<Int> {
+  @slots.keys().filter(key => key.0 == space).map(key => key.1)
+}
+
 fn PlainMachine.drop_entry(edit self, key: (Int, Int)) {
   @counts.dropped += Int(@slots[key].is_touched)
   @slots[key] = Slot { ..@slots[key], own: none, is_touched: false, storable: 0 }
