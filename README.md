@@ -94,8 +94,8 @@ still mapped.
   That the tree stays shallow is only tested.
 - **Mapping and unmapping change only their own pages,** and no byte of a file that still exists.
 - **A file or a space only goes if it's removed,** and a file is never freed while it's mapped.
-- **A call is refused exactly when** its numbers are bad or its mapping overlaps another, and then it
-  changes nothing.
+- **A call is refused exactly when** its numbers are bad or its mapping overlaps another. The
+  `Refusal` gives a true reason, and the call changes nothing.
 
 proved.stet has short laws for the first five, which compare real calls. The exact claims are on each
 call, in the terms of meaning.stet and storing.stet, and agreement.stet says what every Machine keeps
@@ -111,7 +111,6 @@ prove are checked at run time, and panic.
 - `counts`, and that a load, a store or a write takes no more page faults and drops no more entries
   than it needs to.
 - `frames_in_use`, that no frame is lost, and that a removed file goes when its last mapping does.
-- Which `Refusal` a call gives.
 - The order of `mappings_in` and `mappings_of`, and that they list nothing twice.
 - The order of the files in the runs that `sync` returns.
 - That the interval tree stays balanced. The times above are only measured.

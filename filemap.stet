@@ -139,6 +139,7 @@ pub fn Machine.file_size(self, file: FileId) -> Int {
 // Returns up to `count` bytes. There are fewer only where the file ends.
 pub fn Machine.read(self, file: FileId, offset: Int, count: Int) -> List<u8> fails Refusal {
   claim fails == (offset < 0 or count < 0)
+  claim if fails problem { problem == :out_of_range }
   claim if succeeds { result.size == @readable_size(file.id, offset, count) }
   claim if succeeds {
     every i, byte in result { byte == @byte_of(file.id, offset + i) }
@@ -152,6 +153,7 @@ pub fn Machine.read(self, file: FileId, offset: Int, count: Int) -> List<u8> fai
 // Like `read`, but fills the start of `buffer`, and returns how many bytes that took.
 pub fn Machine.read_into(self, file: FileId, offset: Int, edit buffer: [u8]) -> Int fails Refusal {
   claim fails == (offset < 0)
+  claim if fails problem { problem == :out_of_range }
   claim if succeeds { result == @readable_size(file.id, offset, buffer.size) }
   claim every i, byte in buffer {
     byte == if succeeds and i < result { @byte_of(file.id, offset + i) } else { (old buffer)[i] }
@@ -178,6 +180,7 @@ pub fn Machine.read_into(self, file: FileId, offset: Int, edit buffer: [u8]) -> 
 // there when they're flushed, and a change of size gets there at once.
 pub fn Machine.read_disk(self, file: FileId, offset: Int, count: Int) -> List<u8> fails Refusal {
   claim fails == (offset < 0 or count < 0)
+  claim if fails problem { problem == :out_of_range }
   claim if succeeds { result.size == @readable_size(file.id, offset, count) }
   claim if succeeds {
     every i, byte in result { byte == @disk_byte_of(file.id, offset + i) }
@@ -203,6 +206,7 @@ fn Machine.readable_count(self, file: FileId, offset: Int, count: Int) -> Int {
 pub fn Machine.write(edit self, file: FileId, offset: Int, bytes: [u8]) fails Refusal {
   require @has_file(file)
   claim fails == (offset < 0 or offset + bytes.size > Int.max_value())
+  claim if fails problem { problem == :out_of_range }
   claim if fails { identical(self, old self) }
   claim if succeeds { has_written(self, old self, file.id, offset, bytes) }
   claim if succeeds and not bytes.is_empty() {
@@ -261,6 +265,7 @@ pub fn Machine.truncate(edit self, file: FileId, size: Int) fails Refusal {
   spec is_shortened = 0 <= size < ((old self).size_of(file.id) else 0)
 
   claim fails == (size < 0)
+  claim if fails problem { problem == :out_of_range }
   claim if fails { identical(self, old self) }
   claim if succeeds {
     has_resized(self, old self, file.id, size) and same_mappings(self, old self)
@@ -323,6 +328,7 @@ pub fn Machine.flush(edit self, file: FileId) -> ignorable List<Run> {
 pub fn Machine.flush_range(edit self, file: FileId, offset: Int, size: Int) -> ignorable List<Run>
     fails Refusal {
   claim succeeds == is_range(offset, size)
+  claim if fails problem { problem == :out_of_range }
   claim if fails { identical(self, old self) }
   claim if succeeds {
     pages = (old self).pages_touched(offset, size)
