@@ -96,6 +96,7 @@ still mapped.
 - **A file or a space only goes if it's removed,** and a file is never freed while it's mapped.
 - **A call is refused exactly when** its numbers are bad or its mapping overlaps another. The
   `Refusal` gives a true reason, and the call changes nothing.
+- **No call loops forever.**
 
 proved.stet has short laws for the first five, which compare real calls. The exact claims are on each
 call, in the terms of meaning.stet and storing.stet, and agreement.stet says what every Machine keeps
@@ -103,8 +104,8 @@ true between calls. The proofs rely on the claims of Stet's own maps and lists. 
 of a program that imports the package repeats some of them, which takes about a minute.
 
 ## What's checked at run time
-The proofs are about calls that return, and the package isn't proved free of panics or of endless
-loops. An id that's gone, the limit of 2^32 frames, and the indexes and sums that the compiler can't
+The proofs are about calls that return, and the package isn't proved free of panics. An id that's gone,
+a negative size for `load`, the limit of 2^32 frames, and the indexes and sums that the compiler can't
 prove are checked at run time, and panic.
 
 ## What's only tested

@@ -2,6 +2,8 @@
 
 pub module
 
+must terminate
+
 part access, agreement, entries, mappings, meaning, storing
 
 import idmap { Id, IdMap }
@@ -356,6 +358,7 @@ fn Machine.flush_pages(edit self, file: FileId, pages: PageRange) -> List<Run> {
   while @files.at(file.id).first_dirty_run(from, pages.end) is some(dirty) {
     spec done = PageRange { first: pages.first, end: from }
 
+    decreases pages.end - from
     invariant from == pages.first or pages.first < from <= pages.end
     invariant has_flushed(self, old self, file.id, done), are_dirty_runs(runs, old self, file, done)
     invariant runs.is_empty() or from == pages.end or not (old self).is_dirty(file.id, from)

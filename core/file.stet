@@ -236,6 +236,7 @@ fn release_pages(edit held: PageMap<Frame>, edit frames: Frames, pages: PageRang
 
   var from = pages.first
   while held.first_stretch(from, pages.end) is some(found) {
+    decreases pages.end - from
     invariant from == pages.first or pages.first < from <= pages.end
     invariant has_released(frames, old frames, held, pages.first, from)
 

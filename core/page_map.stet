@@ -135,6 +135,7 @@ pub fn PageMap.update_in<T: Plain + Equal>(
 
   var from_key = first >> leaf_bits, count = 0
   while @first_leaf_in(from_key, (end - 1) >> leaf_bits) is some(key) {
+    decreases end - from_key
     invariant every page: Int {
       identical(
         @at(page),

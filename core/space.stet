@@ -45,6 +45,9 @@ pub fn Space.last_region_in(self, pages: PageRange) -> LinkedRegion? {
     @linked_at(linked.region.first) == linked
       and @linked_at(max(linked.region.first, pages.first)) == linked
       and max(linked.region.first, pages.first) < pages.end
+      and every page: Int {
+        if linked.region.end <= page < pages.end { @linked_at(page) is none }
+      }
   } else {
     every page: Int {
       if pages.has(page) { @linked_at(page) is none }
