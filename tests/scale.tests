@@ -90,3 +90,35 @@ test "a shared store reaches the end of a large page, and stops at the end of th
   expect seen(edit machine, space, page - 4, 4) == "aX.."
   expect spans(machine.flush(file)) == [(0, page)]
 }
+
+// Page tables are walked in stretches of up to 64 pages, and the random steps only make short ones.
+test "long stretches of pages and of private copies give back every frame" {
+  count = 200
+  var (machine, file) = machine_with("abcd".repeat(count))
+  space = machine.create_space()
+  machine.map(Mapping { space, address: 12, size: 4 * count, file, sharing: :private })
+  machine.store(space, 12, "PPPP".repeat(count))
+  machine.write(file, 0, "WWWW".repeat(count))
+  expect machine.frames_in_use() == 3 * count
+
+  // Each page has a frame in the file, one on the disk and one for its copy.
+  cut = each(1, 63, 64, 65, 199)
+  match each(0..3) {
+    0 => {
+      machine.flush_range(file, 0, 4 * cut)
+      expect machine.frames_in_use() == 3 * count - cut and machine.counts.dropped == 0
+    }
+    1 => {
+      machine.unmap(space, 12, 4 * cut)
+      expect machine.frames_in_use() == 3 * count - cut and machine.counts.dropped == cut
+    }
+    else => {
+      machine.truncate(file, 4 * (count - cut))
+      expect machine.frames_in_use() == 3 * (count - cut) and machine.counts.dropped == cut
+    }
+  }
+
+  machine.remove_file(file)
+  machine.remove_space(space)
+  expect machine.frames_in_use() == 0 and machine.counts.dropped == count
+}
