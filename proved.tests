@@ -16,6 +16,8 @@ test "each law holds of a run that gets to its end" {
     :store(space, 13, copy "XY".bytes),
     :sync(space, 8, 8),
     :map(mapping),
+    :unmap(space, 0, 8),
+    :unmap(space, 12, 4),
     :remove_file(file),
     :remove_space(space),
     :truncate(file, 7),
