@@ -26,6 +26,8 @@
   it to 4. That mapping shows the X, and the file doesn't. Shortening it to 3 or less then erases the X.
 - An access may cross pages and mappings. A fault names the first address that can't be touched, and
   a store to a read-only page beyond the end is `read_only`. An access of no bytes never faults.
+- A store goes in order of address. So if it reaches one page of a file twice, the later bytes win, and
+  a private copy that it makes has what it stored through an earlier shared mapping.
 - A store never changes a file's size, and nor does a write of no bytes.
 - A mapping's address and offset are multiples of the page size, and its size is rounded up to one.
   Its rounded ends have to fit in an Int. It may go past the file's end, and may be at address 0.

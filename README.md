@@ -113,6 +113,8 @@ prove are checked at run time, and panic.
   than it needs to.
 - `frames_in_use`, that no frame is lost, and that a removed file goes when its last mapping does.
 - The order of `mappings_in` and `mappings_of`, and that they list nothing twice.
+- If one store changes a file's page through a shared mapping and also makes a private copy of it,
+  what the copy has at the changed bytes.
 - The order of the files in the runs that `sync` returns.
 - That the interval tree stays balanced. The times above are only measured.
 

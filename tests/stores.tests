@@ -113,3 +113,18 @@ test "flushing and shortening leave the entries of other pages alone" {
 
   expect machine.counts.filled == filled
 }
+
+test "a store that reaches one page of a file twice goes in order of address" {
+  var (machine, file) = machine_with("abcd")
+  space = machine.create_space()
+  (first, second) = (each(Sharing.all), each(Sharing.all))
+  machine.map(Mapping { space, address: 0, size: 4, file, sharing: first })
+  machine.map(Mapping { space, address: 4, size: 4, file, sharing: second })
+  machine.store(space, 1, "123XY")
+  expect (seen(edit machine, space, 0, 8), contents(machine, file)) == match (first, second) {
+    (:shared, :shared) => ("XY23XY23", "XY23")
+    (:shared, :private) => ("a123XY23", "a123")
+    (:private, :shared) => ("a123XYcd", "XYcd")
+    (:private, :private) => ("a123XYcd", "abcd")
+  }
+}
