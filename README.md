@@ -44,16 +44,23 @@ The demo adds a private mapping, and shortens the file: `stet build demo/main.st
 | `counts`, `frames_in_use` | | Page faults, entries that were taken back, and memory. |
 
 A bad offset, size or mapping fails with a `Refusal`, except that `load` only fails with a `Fault`, so
-a negative size for it panics. The id of something that's gone panics too.
+a negative size for it panics. The id of something that's gone panics too. Keep each Machine's ids
+apart: one from another Machine isn't noticed, and may name an unrelated file or space. `read` and
+`load` allocate all that they return, so use `read_into` and `load_into` if a simulated program
+chooses the size.
+
 NOTES.md has the finer rules, such as what happens in a file's last page. There's no fork, mprotect,
 anonymous memory or eviction. All of a file's data stays in memory, and freed pages are reused but
-not given back to the host until the Machine is dropped.
+not given back to the host until the Machine is dropped. A file also remembers each hole that was
+loaded, until that's cut off or the file goes. That takes up to about 400 bytes for a page, which
+`frames_in_use` doesn't count.
 
 ## How it works
 Each space has a page table that's filled on demand, so an access to a page that it has touched is
 one lookup and a copy. Each file has an interval tree of its mappings. A flush uses it to make the
 written pages' entries read-only, so that the next store dirties them again, and a truncate uses it
-to drop the entries of the lost pages.
+to drop the entries of the lost pages. Each run that's flushed takes a step for every mapping of its
+pages, even one that has no entry there, so 50,000 runs under 1,000 mappings take about a second.
 
 These times are from `stet build bench/main.stet -o tmp/bench && tmp/bench`, on one x86-64 core.
 
@@ -120,5 +127,5 @@ prove are checked at run time, and panic.
 
 tests/model.tests takes random steps in the package and in a plain byte-by-byte version, and compares
 every file, disk, mapping and count after each one. tests/scale.tests has large pages and pages that
-many mappings show, tests/extremes.tests looks for panics at the edges of an Int, and test/large.stet
-tries large sizes in built code.
+many mappings show, tests/extremes.tests looks for panics at the edges of an Int, tests/gone.tests
+gives every call a stale id, and test/large.stet tries large sizes in built code.
