@@ -218,6 +218,7 @@ proof fn regions_are_found(regions: SortedMap<Page, LinkedRegion>) {
       region_with(regions, page) == linked
     }
   } by {
+    // This is the lemma above, for every region and page at once.
     stored_region_is_found(regions, first, page)
   }
 }
