@@ -44,10 +44,10 @@ The demo adds a private mapping, and shortens the file: `stet build demo/main.st
 | `counts`, `frames_in_use` | | Page faults, entries that were taken back, and memory. |
 
 A bad offset, size or mapping fails with a `Refusal`, except that `load` only fails with a `Fault`, so
-a negative size for it panics. The id of something that's gone panics too. Keep each Machine's ids
-apart: one from another Machine isn't noticed, and may name an unrelated file or space. `read` and
-`load` allocate all that they return, so use `read_into` and `load_into` if a simulated program
-chooses the size.
+a negative size for it panics. The id of something that's gone panics too, unless the call is refused
+first. Keep each Machine's ids apart: one from another Machine isn't noticed, and may name an unrelated
+file or space. `read` and `load` allocate all that they return, so use `read_into` and `load_into` if
+a simulated program chooses the size.
 
 NOTES.md has the finer rules, such as what happens in a file's last page. There's no fork, mprotect,
 anonymous memory or eviction. All of a file's data stays in memory, and freed pages are reused but
