@@ -1,17 +1,7 @@
 # Notes
 
 ## Open questions about the spec
-- **What does a shared store do past the file's end, but inside its last page?** The spec only makes
-  whole pages fault. Here the store succeeds and those bytes are dropped, so they still load as zero.
-  Linux keeps them for a while, but then a mapping holds bytes that no read can see.
-- **Does shortening a file cut into private copies?** Here it does, to the byte, so that the regained
-  part is zeros in every view. Linux drops whole pages, but leaves the copy of the new last page alone.
-- **Is a private store past the file's end kept when the file grows?** With pages of 4 bytes: write
-  "abcd", map it privately, shorten it to 2, store "X" at byte 3 and extend it to 4. Here that mapping
-  shows the X, and the file doesn't. So its regained part isn't all zeros. The alternative
-  is to drop such a store, as a shared one is dropped.
-- **Where are dirty pages written back to?** Here, to a simulated disk inside the package. A change of
-  size reaches that disk at once, and bytes reach it only when they're flushed.
+None.
 
 ## Rules that must always hold
 1. A shared mapping and an ordinary read always see the same bytes.
@@ -22,11 +12,26 @@
    for bytes that were put there after the shortening.
 5. A flush loses no write. It writes just the dirty pages, in runs that are as long as they can be.
 6. Flushing or shortening finds every mapping of the pages concerned, and leaves other entries alone.
+7. A child starts out seeing exactly what its parent sees, and after that no space ever sees another's
+   private stores.
+8. A fork takes no page of memory. A private copy is only duplicated when a store needs it, and is freed
+   exactly when its last holder lets go.
+9. All of these hold for forked spaces too.
 
 ## Other rules that a user would notice
-- A private mapping sees the file's changes to a page until it first stores to that page.
+- A private mapping sees the file's changes to a page until it has a copy of that page, which it gets by
+  storing to it or from its parent at a fork.
+- A shared store past the file's end, but inside its last page, succeeds. Those bytes are dropped, so
+  they still load as zero.
 - A private store past the file's end, but inside its last page, is kept, even if the file then grows.
   Shortening the file to that byte or less erases it.
+- Shortening a file cuts private copies to the byte. One that's held jointly is cut for all its holders,
+  and what's left is still one copy, held jointly.
+- The disk is simulated inside the package. A change of size reaches it at once, and bytes reach it only
+  when they're flushed.
+- A child's mappings count as made at the fork, in order of address. So where mappings start at the same
+  offset, `mappings_of` lists the child's after those that were there before.
+- A fork flushes nothing and dirties nothing. Loads, and stores that fault, copy nothing.
 - An access may cross pages and mappings. A fault names the first address that can't be touched, and
   a store to a read-only page beyond the end is `read_only`. An access of no bytes never faults.
 - A store goes in order of address. So if it reaches one page of a file twice, the later bytes win, and
@@ -35,8 +40,8 @@
 - A mapping's address and offset are multiples of the page size, and its size is rounded up to one.
   Its rounded ends have to fit in an Int. It may go past the file's end, and may be at address 0.
 - A mapping that overlaps another is refused. Neighboring mappings are never merged.
-- Unmapping loses private copies, and doesn't flush. Its address is a multiple of the page size too, and
-  its rounded end has to fit in an Int, so a size of the largest Int doesn't mean "everything".
+- Unmapping lets go of private copies, and doesn't flush. Its address is a multiple of the page size too,
+  and its rounded end has to fit in an Int, so a size of the largest Int doesn't mean "everything".
 - Writing a byte dirties its whole page, even if the byte is unchanged. Truncating dirties nothing.
 - A run covers whole pages, except that it stops at the file's end.
 - `sync` flushes what a range shows through shared mappings, whoever dirtied it, and skips gaps. Its runs
