@@ -60,8 +60,10 @@ spec fn is_right(
   start = page_start(file_page, memory.page_size)
   if start >= file.size or (entry.storable > 0 and not holder.is_writable) { return false }
 
-  if entry.is_private_copy(holder) {
-    memory.holder(entry.frame) == :private_copy(space, page) and entry.storable == memory.page_size
+  if memory.copy_at(space, page) is not none {
+    holder.sharing == :private
+      and memory.holder(entry.frame) == :private_copy(holder.file, file_page)
+      and entry.storable == memory.page_size
   } else {
     file.cached(file_page) == entry.frame
       and (entry.storable == 0
@@ -136,7 +138,7 @@ proof fn entry_is_the_holders(machine: Machine, space: Id<Space>, page: Int, ent
   claim machine.slot_at(space, page) is some(slot)
     and machine.memory.holder(entry.frame)
       == if slot.sharing == :private {
-        Holder.private_copy(space, page)
+        Holder.private_copy(slot.file, slot.file_page)
       } else {
         Holder.cache(slot.file, slot.file_page)
       }

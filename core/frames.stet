@@ -12,9 +12,12 @@ pub type Frame = distinct u32
 // Stands for every hole in every file, so nothing may write to it.
 pub const zero_frame = Frame(0)
 
-// What a frame is used for: a file's page, what the disk has for one, or a private copy. Proofs
-// keep one holder for each frame, which is how they know that a write to it changes nothing else.
-pub spec type Holder = cache(Id<File>, Int) | disk(Id<File>, Int) | private_copy(Id<Space>, Int)
+// What a frame is used for: a file's page, what the disk has for one, or a private copy of one.
+// Proofs keep one holder for each frame, and so know that a write to it changes nothing else.
+pub spec type Holder = cache(Id<File>, Int) | disk(Id<File>, Int) | private_copy(Id<File>, Int)
+
+// A space that holds a private copy, and the page where it has it.
+pub type Site = (Id<Space>, Int)
 
 pub spec fn Holder.page(self) -> Int {
   match self {
@@ -37,10 +40,14 @@ pub type Frames {
   page_bits: Int where 0 <= it <= 30,
   bytes: List<u8>,
   vacant: List<Frame> = [],
+  // For each frame, how many spaces hold it as a private copy. That's 0 for any other frame.
+  hold_counts: List<Size> = [0],
   holders: ProofOnly<SpecMap<Frame, Holder>> = proof_only(SpecMap()),
+  copies: ProofOnly<SpecMap<Site, Frame>> = proof_only(SpecMap()),
 }
   claim @page_size == 1 << @page_bits
   claim is_accounted_for(@bytes.size, @page_size, @vacant, @holders)
+  claim are_counted(@hold_counts, @copies, @holders)
   claim @bytes.size >= @page_size and every i in 0..@page_size { @bytes[i] == 0 }
 
 pub fn Frames.new(page_size: PageSize) -> Frames {
@@ -119,6 +126,7 @@ fn Frames.add_frame(edit self) {
 
   number = u32.of(@page_of(@bytes.size)) else panic("all 2^32 frames are in use")
   @bytes.grow_by(@page_size, 0)
+  @hold_counts.push(0)
   @vacant.push(Frame(number))
 }
 
@@ -131,6 +139,24 @@ pub fn Frames.release(edit self, frame: Frame) {
 
   @vacant.push(frame)
   @holders = proof_only(@holders.without(frame))
+}
+
+// How many spaces hold a frame as a private copy.
+pub fn Frames.hold_count(self, frame: Frame) -> Size { @hold_counts[Int(u32(frame))] }
+
+pub fn Frames.is_copy(self, frame: Frame) -> Bool { @hold_count(frame) > 0 }
+
+// Records that one more space holds a private copy.
+pub fn Frames.hold(edit self, frame: Frame, site: ProofOnly<Site>) {
+  @hold_counts[Int(u32(frame))] += 1
+  @copies = proof_only(@copies.with_entry(site, frame))
+}
+
+// Records that a space has lost a private copy, and frees it if no other space holds it.
+pub fn Frames.let_go(edit self, frame: Frame, site: ProofOnly<Site>) {
+  @hold_counts[Int(u32(frame))] -= 1
+  @copies = proof_only(@copies.without(site))
+  if not @is_copy(frame) { @release(frame) }
 }
 
 pub inline fn Frames.read(self, frame: Frame, within: Int, edit out: [u8]) {
@@ -199,6 +225,12 @@ pub spec fn Frames.holder(self, frame: Frame) -> Holder? {
   @holders.get(frame)
 }
 
+// The private copy that a space holds for one of its pages.
+pub spec fn Frames.copy_at(self, space: Id<Space>, page: Int) -> Frame? {
+  opaque
+  if Int.min_value() <= page <= Int.max_value() { @copies.get((space, page)) } else { none }
+}
+
 // Memory is whole frames. No frame is vacant twice, or both vacant and held.
 spec fn is_accounted_for(
   size: Int,
@@ -215,6 +247,22 @@ spec fn is_accounted_for(
     and (every frame in vacant { 0 < u32(frame) < count and not holders.has(frame) })
     and every j in 0..vacant.size {
       every i in 0..j { vacant[i] != vacant[j] }
+    }
+}
+
+// Each frame's count is the number of sites that have it, and they only have private copies.
+spec fn are_counted(
+  hold_counts: [Size],
+  copies: SpecMap<Site, Frame>,
+  holders: SpecMap<Frame, Holder>,
+) -> Bool {
+  opaque
+  (every frame: Frame {
+    (hold_counts.get(Int(u32(frame))) else 0)
+      == copies.entry_list().count(each => each.value == frame)
+  })
+    and every site: Site {
+      if copies.get(site) is some(frame) { holders.get(frame) is some(:private_copy(_, _)) }
     }
 }
 

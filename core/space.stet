@@ -2,7 +2,7 @@
 
 import sorted { SortedMap }
 import ./file { PageRange }
-import ./frames { Frame }
+import ./frames { Frame, Frames }
 import ./page_map { Page, PageMap }
 import ./region { Region }
 
@@ -14,9 +14,9 @@ pub data LinkedRegion { region: Region, link: Int }
 // page of a file, and it never includes a shared byte that's past the file's end.
 pub data Entry { frame: Frame, storable: u32 = 0 }
 
-// Whether an entry in this region has a frame of its own, and not one of the file's.
-pub fn Entry.is_private_copy(self, holder: Region) -> Bool {
-  holder.sharing == :private and @storable > 0
+// Whether an entry in this region has a private copy, and not one of the file's frames.
+pub fn Entry.is_private_copy(self, holder: Region, frames: Frames) -> Bool {
+  holder.sharing == :private and frames.is_copy(@frame)
 }
 
 // Regions never overlap, and each is stored under its first page. A page only has an entry while
