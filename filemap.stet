@@ -4,12 +4,12 @@ pub module
 
 must terminate
 
-part access, agreement, entries, mappings, meaning, storing
+part access, agreement, entries, forking, mappings, meaning, storing
 
 import idmap { Id, IdMap }
 import ./core/file { File, Offset, PageRange, View, all_pages }
 import ./core/frames { Frame, Frames, Holder, same_frames, zero_frame }
-import ./core/page_map { Page }
+import ./core/page_map { Page, PageMap }
 import ./core/paging { page_at, page_start, place_in_page, same_size_same_pages, touches }
 import ./core/region { Region }
 import ./core/space { Entry, LinkedRegion, Space }

@@ -10,8 +10,8 @@ import ./region { Region }
 pub data LinkedRegion { region: Region, link: Int }
 
 // What a page table has for a page that has been touched. A store can go straight to the first
-// `storable` bytes of the frame. That's none of them unless the frame is a private copy or a dirty
-// page of a file, and it never includes a shared byte that's past the file's end.
+// `storable` bytes of the frame. That's none of them unless the frame is a dirty page of a file or
+// a private copy that no other space holds. It never includes a shared byte past the file's end.
 pub data Entry { frame: Frame, storable: u32 = 0 }
 
 // Whether an entry in this region has a private copy, and not one of the file's frames.
