@@ -1,4 +1,4 @@
-import filemap { Counts, Fault, FileId, Machine, Mapping, Sharing, SpaceId }
+import filemap { Counts, Fault, FileId, HeldCopies, Machine, Mapping, Sharing, SpaceId }
 import ./helpers { contents, machine_with, on_disk, seen, spans }
 
 // A clean file that holds `text`, and a space that maps all of it at address 0.
@@ -25,9 +25,13 @@ test "a private copy is only duplicated by a store while it's held jointly" {
   expect machine.frames_in_use() == 3
   child = machine.fork(parent)
   expect seen(edit machine, child, 0, 8) == "Xbcdefgh" and machine.frames_in_use() == 3
+  for space in [parent, child] {
+    expect machine.copies_held(space) == HeldCopies { jointly: 1 }
+  }
 
   machine.store(child, 1, "Y")
   expect machine.frames_in_use() == 4 and machine.counts.copied == 2
+  for space in [parent, child] { expect machine.copies_held(space) == HeldCopies { alone: 1 } }
   machine.store(parent, 2, "Z")
   expect machine.frames_in_use() == 4 and machine.counts.copied == 2
   expect contents(machine, file) == "abcdefgh"
@@ -77,7 +81,10 @@ test "shortening a file cuts a joint copy for all its holders" {
   }
 
   machine.truncate(file, 8)
-  for space in spaces { expect seen(edit machine, space, 0, 8) == "AB......" }
+  for space in spaces {
+    expect seen(edit machine, space, 0, 8) == "AB......"
+    expect machine.copies_held(space) == HeldCopies { jointly: 1 }
+  }
 }
 
 test "a copy and a removed file last until their last holder lets go" {
@@ -86,8 +93,10 @@ test "a copy and a removed file last until their last holder lets go" {
   machine.remove_space(parent)
   machine.unmap(child, 4, 4)
   expect machine.frames_in_use() == 4
+  expect machine.copies_held(grandchild) == HeldCopies { alone: 1, jointly: 1 }
 
   machine.remove_space(grandchild)
+  expect machine.copies_held(child) == HeldCopies { alone: 1 }
   expect machine.frames_in_use() == 3 and seen(edit machine, child, 0, 4) == "ABCD"
 
   machine.remove_space(child)
@@ -102,7 +111,21 @@ test "a store across joint copies duplicates each of them, unless it faults" {
   machine.store(child, 3, "12")
   expect machine.frames_in_use() == 6 and machine.counts.copied == 4
   expect seen(edit machine, child, 0, 8) == "ABC12FGH"
-  for space in [parent, grandchild] { expect seen(edit machine, space, 0, 8) == "ABCDEFGH" }
+  expect machine.copies_held(child) == HeldCopies { alone: 2 }
+  for space in [parent, grandchild] {
+    expect seen(edit machine, space, 0, 8) == "ABCDEFGH"
+    expect machine.copies_held(space) == HeldCopies { jointly: 2 }
+  }
+}
+
+test "a file's own pages aren't among the copies that a space holds" {
+  var (machine, file, parent) = parent_with("abcdefgh", :shared)
+  machine.truncate(file, 12)
+  machine.map(Mapping { space: parent, address: 8, size: 12, file, sharing: :private })
+  machine.store(parent, 0, "X")
+  expect seen(edit machine, parent, 0, 20) == "XbcdefghXbcdefgh...."
+  child = machine.fork(parent)
+  for space in [parent, child] { expect machine.copies_held(space) == HeldCopies {} }
 }
 
 test "a child has its parent's gaps and faults" {

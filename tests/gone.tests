@@ -18,7 +18,17 @@ type FileCall =
   | map
   | mappings_of
 
-type SpaceCall = fork | remove_space | map | unmap | sync | mappings_in | load | load_into | store
+type SpaceCall =
+  | fork
+  | copies_held
+  | remove_space
+  | map
+  | unmap
+  | sync
+  | mappings_in
+  | load
+  | load_into
+  | store
 
 fn call_on_file(take machine: Machine, call: FileCall, file: FileId, size: Size) {
   var bytes = List.filled(size, u8(1))
@@ -44,6 +54,7 @@ fn call_on_space(take machine: Machine, call: SpaceCall, space: SpaceId, address
   file = machine.create_file()
   match call {
     :fork => _ = machine.fork(space)
+    :copies_held => _ = machine.copies_held(space)
     :remove_space => machine.remove_space(space)
     :map => machine.map(Mapping { space, address: 0, size: size + 1, file, sharing: :shared })
     :unmap => machine.unmap(space, 0, size)
