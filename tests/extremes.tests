@@ -26,14 +26,16 @@ test "no offset, address or size makes a call panic or lose a frame" (seed: u32)
   var rng = random.new(seed)
   page_size = [1, 4, 256][rng.below(3)]
   var machine = Machine.new(page_size)
-  (file, space) = (machine.create_file(), machine.create_space())
-  for _ in 0..300 {
+  file = machine.create_file()
+  var spaces = [machine.create_space(), machine.create_space()]
+  for _ in 0..400 {
+    space = spaces[0]
     (start, size) = (extreme(edit rng, page_size), extreme(edit rng, page_size))
     bytes = List.filled(rng.below(2 * page_size + 1), u8(1))
     offset = extreme(edit rng, page_size)
     sharing = Sharing.all[rng.below(2)]
     {
-      match rng.below(12) {
+      match rng.below(13) {
         0 => machine.write(file, start, bytes)
         1 => machine.truncate(file, size)
         2 => _ = machine.flush_range(file, start, size)
@@ -53,14 +55,21 @@ test "no offset, address or size makes a call panic or lose a frame" (seed: u32)
         10 => if size > 0 and ends_badly(edit machine, space, start, size) {
           expect machine.load(space, start, size) fails Fault { .. }
         }
+        // Either the parent or the child carries on, and the other just holds its copies.
+        11 => {
+          machine.remove_space(spaces[1])
+          spaces[1] = machine.fork(space)
+          expect machine.copies_held(spaces[1]) == machine.copies_held(space)
+          spaces.swap(0, rng.below(2))
+        }
         else => for found in machine.mappings_of(file, start, size) {
-          expect machine.mappings_in(space).has(found)
+          expect machine.mappings_in(found.space).has(found)
         }
       }
     } catch _ {}
   }
 
   machine.remove_file(file)
-  machine.remove_space(space)
+  for space in spaces { machine.remove_space(space) }
   expect machine.frames_in_use() == 0
 }

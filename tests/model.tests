@@ -22,16 +22,17 @@ type Step =
   | load
   | store
   | replace_space
+  | fork
   | remove_file
 
 // Accesses are the most common, so that page tables have entries when the other steps come.
 const steps: List<Step> =
   Step.all.list() + [:map, :map, :write, :load, :load, :store, :store, :store, :store]
 
-fn World.new(page_size: Int) -> World {
+fn World.new(page_size: Int, space_count: Int) -> World {
   var machine = Machine.new(page_size)
   files = List.filled_by(2, _ => machine.create_file())
-  spaces = List.filled_by(2, _ => machine.create_space())
+  spaces = List.filled_by(space_count, _ => machine.create_space())
   World {
     machine,
     files,
@@ -42,7 +43,7 @@ fn World.new(page_size: Int) -> World {
 
 fn World.take_step(edit self, edit rng: Rng) {
   page_size = @plain.page_size
-  (file, space) = (rng.below(2), rng.below(2))
+  (file, space) = (rng.below(2), rng.below(@spaces.size))
   offset = rng.below(file_pages * page_size)
   address = first_page * page_size + rng.below(space_pages * page_size)
   page_address = address - address % page_size
@@ -82,6 +83,13 @@ fn World.take_step(edit self, edit rng: Rng) {
       @machine.remove_space(@spaces[space])
       @spaces[space] = @machine.create_space()
       @plain.unmap(space, @plain.mapped_pages(space))
+    }
+    // The child takes the place of one of the other spaces.
+    :fork => if rng.below(2) == 0 {
+      child = (space + 1 + rng.below(@spaces.size - 1)) % @spaces.size
+      @machine.remove_space(replace(edit @spaces[child], @machine.fork(@spaces[space])))
+      @plain.unmap(child, @plain.mapped_pages(child))
+      @plain.fork(space, child)
     }
     :remove_file => if rng.below(4) == 0 {
       @machine.remove_file(@files[file])
@@ -179,7 +187,9 @@ fn World.compare(take self) {
     }
   }
 
-  for space in 0..2 {
+  for space in 0..@spaces.size {
+    expect @machine.copies_held(@spaces[space]) == @plain.copies_held(space)
+
     // Each mapped page is listed once, in order.
     listed = @machine.mappings_in(@spaces[space])
       .flat_map(mapping => @plain.pages(mapping.address, mapping.size))
@@ -193,7 +203,7 @@ fn World.compare(take self) {
 
 test "the package agrees with its plain version after every step" (seed: u32) {
   var rng = random.new(seed)
-  var world = World.new(1 << rng.below(4))
+  var world = World.new(1 << rng.below(4), 2 + rng.below(3))
   for _ in 0..200 {
     world.take_step(edit rng)
     (copy world).compare()

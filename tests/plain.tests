@@ -1,7 +1,7 @@
 // A plain version of the package, which works a byte at a time. It has no page tables, frames or
 // trees, and calls nothing of the real one. Files and spaces are numbered from 0.
 
-import filemap { Counts, Fault }
+import filemap { Counts, Fault, HeldCopies }
 
 pub data PlainFile {
   bytes: List<u8> = [],
@@ -19,6 +19,8 @@ pub data Slot {
   is_private: Bool,
   is_writable: Bool,
   own: List<u8>? = none,
+  // Every slot has bytes of its own. Those with the same number count as one copy, held jointly.
+  copy_number: Int? = none,
   // These only decide the counts. They say whether a load, and a store to how many of the page's
   // bytes, would go without a page fault.
   is_touched: Bool = false,
@@ -35,7 +37,28 @@ pub data PlainMachine {
 
 pub fn PlainMachine.frames_in_use(self) -> Int {
   @files.sum(file => file.written.size + file.dirty.intersection(file.flushed).size)
-    + @slots.count((_, slot) => slot.own is not none)
+    + Set.of(@slots.values().filter_map(slot => slot.copy_number)).size
+}
+
+// How many slots hold the copy that this one has, or 0 if it has none.
+fn PlainMachine.holders(self, key: (Int, Int)) -> Int {
+  number = @slots[key].copy_number else return 0
+  @slots.count((_, slot) => slot.copy_number == number)
+}
+
+pub fn PlainMachine.copies_held(self, space: Int) -> HeldCopies {
+  holders = @mapped_pages(space).map(page => @holders((space, page)))
+  HeldCopies { alone: holders.count(n => n == 1), jointly: holders.count(n => n > 1) }
+}
+
+// `child` has nothing mapped yet.
+pub fn PlainMachine.fork(edit self, parent: Int, child: Int) {
+  for page in @mapped_pages(parent) {
+    edit slot = @slots[(parent, page)]
+    if slot.is_private { slot.storable = 0 }
+    inherited = Slot { ..slot, is_touched: slot.own is not none, storable: 0 }
+    @slots[(child, page)] = inherited
+  }
 }
 
 // The keys of the slots that show a file's page.
@@ -49,7 +72,7 @@ pub fn PlainMachine.mapped_pages(self, space: Int) -> List<Int> {
 
 fn PlainMachine.drop_entry(edit self, key: (Int, Int)) {
   @counts.dropped += Int(@slots[key].is_touched)
-  @slots[key] = Slot { ..@slots[key], own: none, is_touched: false, storable: 0 }
+  @slots[key] = Slot { ..@slots[key], own: none, copy_number: none, is_touched: false, storable: 0 }
 }
 
 pub fn PlainMachine.unmap(edit self, space: Int, pages: [Int]) {
@@ -196,9 +219,13 @@ fn PlainMachine.store_in_page(edit self, key: (Int, Int), within: Int, bytes: [u
     }
   }
 
+  if slot.is_private and @holders(key) != 1 {
+    @counts.copied += 1
+    @slots[key].copy_number = @counts.copied
+  }
+
   if within < room and within + bytes.size > slot.storable {
     @counts.filled += 1
-    @counts.copied += Int(slot.is_private)
     @slots[key].is_touched = true
     @slots[key].storable = min(room, @page_size)
   }

@@ -1,6 +1,6 @@
 // The rules at sizes that the random steps don't reach: many mappings of a page, and large pages.
 
-import filemap { Fault, FileId, Machine, Mapping, Sharing, SpaceId }
+import filemap { Fault, FileId, HeldCopies, Machine, Mapping, Sharing, SpaceId }
 import ./helpers { contents, machine_with, on_disk, seen, space_with, spans }
 
 const crowd = 300
@@ -48,6 +48,21 @@ test "shortening a file reaches each of many mappings of its pages" {
   machine.truncate(file, 8)
   for space in spaces { expect seen(edit machine, space, 100, 8) == "AA......" }
   expect contents(machine, file) == if sharing == :shared { "AA......" } else { "aa......" }
+}
+
+test "many generations hold one copy, until each stores to it" {
+  var (machine, file) = machine_with("aaaa")
+  var spaces: List<SpaceId> = [space_with(edit machine, file, :private)]
+  machine.store(spaces[0], 100, "PPPP")
+  for i in 1..crowd { spaces.push(machine.fork(spaces[i - 1])) }
+  machine.truncate(file, 3)
+  expect machine.frames_in_use() == 2
+
+  for i, space in spaces { machine.store(space, 100, u16(i).le_bytes()) }
+  expect machine.counts.copied == crowd and machine.frames_in_use() == 1 + crowd
+  for i, space in spaces {
+    expect machine.load(space, 100, 4) == concat([u16(i).le_bytes(), ['P', 0]])
+  }
 }
 
 // Sizes on both sides of what 8 and 16 bits can count, and a huge page.
@@ -121,4 +136,23 @@ test "long stretches of pages and of private copies give back every frame" {
   machine.remove_file(file)
   machine.remove_space(space)
   expect machine.frames_in_use() == 0 and machine.counts.dropped == count
+}
+
+test "a child holds each copy in long stretches of its parent's pages" {
+  count = 200
+  var (machine, file) = machine_with("abcd".repeat(count))
+  parent = machine.create_space()
+  machine.map(Mapping { space: parent, address: 12, size: 4 * count, file, sharing: :private })
+  _ = machine.load(parent, 12, 4 * count)
+  step = each(1, 2, 100)
+  for page in 0..count by step { machine.store(parent, 12 + 4 * page, "P") }
+  copies = count / step
+  before = machine.load(parent, 12, 4 * count)
+
+  child = machine.fork(parent)
+  expect machine.copies_held(child) == HeldCopies { jointly: copies }
+  machine.store(parent, 12, "QQQQ".repeat(count))
+  expect machine.copies_held(child) == HeldCopies { alone: copies }
+  expect machine.load(child, 12, 4 * count) == before
+  expect machine.frames_in_use() == 2 * count + copies
 }
