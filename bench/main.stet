@@ -1,4 +1,4 @@
-// Times the package on a file of 1 GiB, and on 100,000 mappings.
+// Times the package on a file of 1 GiB, on 100,000 mappings, and on forks.
 
 import filemap { Machine, Mapping }
 import random
@@ -106,7 +106,23 @@ fn many_mappings() {
   })
 }
 
+fn forks() {
+  size = 64 << 20
+  var machine = Machine.new()
+  file = machine.create_file()
+  machine.truncate(file, size)
+  space = machine.create_space()
+  machine.map(Mapping { space, address: base, size, file, sharing: :private })
+  for at in 0..size by page { machine.store(space, base + at, [1]) }
+
+  timed("fork 64 MiB of copies, and remove the child", 1000, () => {
+    for _ in 0..1000 { machine.remove_space(machine.fork(space)) }
+    machine.counts.dropped
+  })
+}
+
 fn main() {
   one_large_file()
   many_mappings()
+  forks()
 }

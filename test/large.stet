@@ -66,8 +66,11 @@ fn largest_range(page_size: Int) {
   verify(fault == Fault { address: size, kind: :unmapped }, "a store past the top faults")
   verify(machine.sync(space, 0, Int.max_value()).size == 2, "both ends are flushed")
 
+  child = machine.fork(space)
   machine.remove_file(file)
   machine.remove_space(space)
+  verify(machine.load(child, size - 1, 1) == ['z'], "a child has the whole mapping")
+  machine.remove_space(child)
   verify(machine.frames_in_use() == 0, "all memory is freed")
 }
 
