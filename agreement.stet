@@ -45,8 +45,16 @@ spec fn entries_are_right(memory: Frames, files: IdMap<File>, spaces: IdMap<Spac
   }
 }
 
-// An entry's page is in its file. It has a frame of its own, or else the file's. It only lets a
-// store into the file's frame if that's dirty already, and never past the file's end.
+// A space only holds the copies that are in its page table.
+spec fn copies_have_entries(memory: Frames, spaces: IdMap<Space>) -> Bool {
+  every space: Id<Space>, page: Int {
+    if memory.copy_at(space, page) is some(frame) { entry_at(spaces, space, page)?.frame == frame }
+  }
+}
+
+// An entry's page is in its file. It has a private copy of that page, or else the file's frame. It
+// only lets a store into a copy that nothing else holds, or into the file's frame if that's shared
+// and dirty already, and then never past the file's end.
 spec fn is_right(
   entry: Entry,
   space: Id<Space>,
@@ -63,11 +71,13 @@ spec fn is_right(
   if memory.copy_at(space, page) is not none {
     holder.sharing == :private
       and memory.holder(entry.frame) == :private_copy(holder.file, file_page)
-      and entry.storable == memory.page_size
+      and (entry.storable == 0
+        or (entry.storable == memory.page_size and not memory.is_joint(space, page)))
   } else {
     file.cached(file_page) == entry.frame
       and (entry.storable == 0
-        or (file.is_dirty(file_page)
+        or (holder.sharing == :shared
+          and file.is_dirty(file_page)
           and entry.storable <= min(memory.page_size, file.size - start)))
   }
 }
@@ -142,6 +152,9 @@ proof fn entry_is_the_holders(machine: Machine, space: Id<Space>, page: Int, ent
       } else {
         Holder.cache(slot.file, slot.file_page)
       }
+
+  claim machine.has_copy(space, page) == (machine.slot_at(space, page)?.sharing == :private)
+  claim not machine.memory.is_joint(space, page)
 
   if linked_at(machine.spaces, space, page) is some(linked)
       and machine.files.get(linked.region.file) is some(file) {

@@ -8,7 +8,7 @@ part access, agreement, entries, forking, mappings, meaning, storing
 
 import idmap { Id, IdMap }
 import ./core/file { File, Offset, PageRange, View, all_pages }
-import ./core/frames { Frame, Frames, Holder, same_frames, zero_frame }
+import ./core/frames { Frame, Frames, Holder, same_frames, same_holds, zero_frame }
 import ./core/page_map { Page, PageMap }
 import ./core/paging { page_at, page_start, place_in_page, same_size_same_pages, touches }
 import ./core/region { Region }
@@ -61,6 +61,7 @@ pub type Machine {
   claim views_match_regions(@files, @spaces)
   claim regions_fit(@memory.page_size, @spaces)
   claim entries_are_right(@memory, @files, @spaces)
+  claim copies_have_entries(@memory, @spaces)
   // Nothing goes unless it's removed.
   claim every method except [remove_file] {
     every file: Id<File> {
@@ -303,6 +304,12 @@ pub fn Machine.truncate(edit self, file: FileId, size: Int) fails Refusal {
   if size >= @file_size(file) { return @grow(file.id, size) }
 
   @cut_entries(file.id, size)
+  prove every space: Id<Space>, page: Int {
+    entry_at(@spaces, space, page) == @entry_once_cut(space, page, file.id, size)
+  } by {
+    one_cut_is_enough(self, old self, space, page, file.id, size)
+  }
+
   @shrink(file.id, size)
 }
 

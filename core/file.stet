@@ -4,7 +4,7 @@
 // when the page is first dirtied, and writing the page back just gives that frame up.
 
 import idmap { Id }
-import ./frames { Frame, Frames, Holder, same_frames, zero_frame }
+import ./frames { Frame, Frames, Holder, same_frames, same_holds, zero_frame }
 import ./intervals { Interval, IntervalTree }
 import ./page_map { Page, PageMap }
 import ./paging { page_at, page_start, place_in_page }
@@ -224,7 +224,7 @@ pub fn File.shrink_to(edit self, id: ProofOnly<Id<File>>, edit frames: Frames, s
 fn release_pages(edit held: PageMap<Frame>, edit frames: Frames, pages: PageRange) {
   proved require every page: Int {
     if held.at(page) is some(frame) and frame != zero_frame {
-      frames.holder(frame) is some(holder) and holder.page() == page
+      frames.holder(frame) is some(holder) and holder.page() == page and holder.file() is not none
     }
   }
 
@@ -329,7 +329,7 @@ pub spec fn File.is_sound(self, id: Id<File>, frames: Frames) -> Bool {
 
 // The frames that aren't this file's have kept their holders and their bytes.
 pub spec fn spares_others(frames: Frames, before: Frames, id: Id<File>) -> Bool {
-  frames.page_size == before.page_size and every frame: Frame {
+  frames.page_size == before.page_size and same_holds(frames, before) and every frame: Frame {
     if before.holder(frame) is some(holder) and holder.file() != id {
       frames.holder(frame) == holder
         and every i: Int { frames.byte(frame, i) == before.byte(frame, i) }
@@ -345,7 +345,7 @@ spec fn has_released(
   first: Int,
   end: Int,
 ) -> Bool {
-  same_frames(frames, before) and every frame: Frame {
+  same_frames(frames, before) and same_holds(frames, before) and every frame: Frame {
     if before.holder(frame) is some(holder) {
       frames.holder(frame) == holder
         or (first <= holder.page() < end and held.at(holder.page()) == frame)

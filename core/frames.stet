@@ -94,11 +94,16 @@ pub fn Frames.piece_at(self, position: Int, size: Size) -> Piece {
   Piece { page: @page_of(position), within, size: min(size, @page_size - within) }
 }
 
-pub fn Frames.used_count(self) -> Int { (@bytes.size >> @page_bits) - 1 - @vacant.size }
+pub fn Frames.used_count(self) -> Int {
+  claim result == @used_frames()
+
+  (@bytes.size >> @page_bits) - 1 - @vacant.size
+}
 
 // Returns a frame that nothing else uses, with the same bytes as `original`.
 pub fn Frames.duplicate(edit self, original: Frame, holder: ProofOnly<Holder>) -> Frame {
   proved require original == zero_frame or @holder(original) is not none
+  proved require holder is not :private_copy(_, _)
   claim result != zero_frame and (old self).holder(result) is none and @holder(result) == holder
   claim every i: Int { @byte(result, i) == (old self).byte(original, i) }
   claim every other: Frame {
@@ -108,6 +113,8 @@ pub fn Frames.duplicate(edit self, original: Frame, holder: ProofOnly<Holder>) -
   claim every other: Frame, i: Int {
     other == result or @byte(other, i) == (old self).byte(other, i)
   }
+
+  claim same_holds(self, old self), @used_frames() == (old self).used_frames() + 1
 
   // Memory only grows when no freed frame is left.
   claim (old @vacant).is_empty() or @bytes.size == old @bytes.size
@@ -123,6 +130,7 @@ pub fn Frames.duplicate(edit self, original: Frame, holder: ProofOnly<Holder>) -
 fn Frames.add_frame(edit self) {
   claim every other: Frame { @holder(other) == (old self).holder(other) }
   claim every other: Frame, i: Int { @byte(other, i) == (old self).byte(other, i) }
+  claim same_holds(self, old self), @used_frames() == (old self).used_frames()
 
   number = u32.of(@page_of(@bytes.size)) else panic("all 2^32 frames are in use")
   @bytes.grow_by(@page_size, 0)
@@ -131,9 +139,10 @@ fn Frames.add_frame(edit self) {
 }
 
 pub fn Frames.release(edit self, frame: Frame) {
-  proved require frame == zero_frame or @holder(frame) is not none
+  proved require frame == zero_frame or @holder(frame)?.file() is not none
   claim every other: Frame { other == frame or @holder(other) == (old self).holder(other) }
   claim every other: Frame, i: Int { @byte(other, i) == (old self).byte(other, i) }
+  claim same_holds(self, old self)
 
   if frame == zero_frame { return }
 
@@ -142,21 +151,102 @@ pub fn Frames.release(edit self, frame: Frame) {
 }
 
 // How many spaces hold a frame as a private copy.
-pub fn Frames.hold_count(self, frame: Frame) -> Size { @hold_counts[Int(u32(frame))] }
+pub fn Frames.hold_count(self, frame: Frame) -> Size {
+  claim (result > 0) == (@holder(frame) is some(:private_copy(_, _)))
+  claim every space: Id<Space>, page: Int {
+    if @copy_at(space, page) == frame { (result > 1) == @is_joint(space, page) }
+  } by {
+    counts_are_right(self, frame, space, page)
+  }
 
-pub fn Frames.is_copy(self, frame: Frame) -> Bool { @hold_count(frame) > 0 }
+  @hold_counts[Int(u32(frame))]
+}
+
+pub fn Frames.is_copy(self, frame: Frame) -> Bool {
+  claim result == (@holder(frame) is some(:private_copy(_, _)))
+
+  @hold_count(frame) > 0
+}
+
+// Gives a site a new private copy of a file's page, with the same bytes as `original`. That's the
+// file's frame, or else a copy that the site held jointly, and now lets go of.
+pub fn Frames.make_copy(
+  edit self,
+  original: Frame,
+  of: ProofOnly<(Id<File>, Int)>,
+  site: ProofOnly<Site>,
+) -> Frame {
+  proved require if @copy_at(site.0, site.1) is some(held) {
+    held == original and @is_joint(site.0, site.1)
+  } else {
+    original == zero_frame or @holder(original)?.file() is not none
+  }
+
+  claim (old self).holder(result) is none and @holder(result) == :private_copy(of.0, of.1)
+  claim every i: Int { @byte(result, i) == (old self).byte(original, i) }
+  claim every other: Frame {
+    other == result or @holder(other) == (old self).holder(other)
+  }
+
+  claim every other: Frame, i: Int {
+    other == result or @byte(other, i) == (old self).byte(other, i)
+  }
+
+  claim every space: Id<Space>, page: Int {
+    @copy_at(space, page)
+      == if (space, page) == site { result } else { (old self).copy_at(space, page) }
+  }
+
+  claim not @is_joint(site.0, site.1), @used_frames() == (old self).used_frames() + 1
+
+  // A frame only counts as a private copy once it's held.
+  frame = @duplicate(original, proof_only(:cache(of.0, of.1)))
+  if @is_copy(original) { @let_go(original, site) }
+  prove not @copies.has(site) and sites_with(@copies, frame) == 0
+  @hold_counts[Int(u32(frame))] = 1
+  @holders = proof_only(@holders.with_entry(frame, :private_copy(of.0, of.1)))
+  @copies = proof_only(@copies.with_entry(site, frame))
+  frame
+}
 
 // Records that one more space holds a private copy.
 pub fn Frames.hold(edit self, frame: Frame, site: ProofOnly<Site>) {
+  proved require @holder(frame) is some(:private_copy(_, _)) and @copy_at(site.0, site.1) is none
+  claim every space: Id<Space>, page: Int {
+    @copy_at(space, page)
+      == if (space, page) == site { frame } else { (old self).copy_at(space, page) }
+  }
+
+  claim every other: Frame { @holder(other) == (old self).holder(other) }
+  claim same_frames(self, old self), @used_frames() == (old self).used_frames()
+
   @hold_counts[Int(u32(frame))] += 1
   @copies = proof_only(@copies.with_entry(site, frame))
 }
 
 // Records that a space has lost a private copy, and frees it if no other space holds it.
 pub fn Frames.let_go(edit self, frame: Frame, site: ProofOnly<Site>) {
+  spec is_freed = not (old self).is_joint(site.0, site.1)
+
+  proved require @copy_at(site.0, site.1) == frame
+  claim every space: Id<Space>, page: Int {
+    @copy_at(space, page)
+      == if (space, page) == site { none } else { (old self).copy_at(space, page) }
+  }
+
+  claim every other: Frame {
+    @holder(other) == if other == frame and is_freed { none } else { (old self).holder(other) }
+  }
+
+  claim same_frames(self, old self), @used_frames() == (old self).used_frames() - Int(is_freed)
+
+  proof counts_are_right(self, frame, site.0, site.1)
   @hold_counts[Int(u32(frame))] -= 1
   @copies = proof_only(@copies.without(site))
-  if not @is_copy(frame) { @release(frame) }
+  if @hold_counts[Int(u32(frame))] > 0 { return }
+
+  @vacant.push(frame)
+  @holders = proof_only(@holders.without(frame))
 }
 
 pub inline fn Frames.read(self, frame: Frame, within: Int, edit out: [u8]) {
@@ -170,6 +260,7 @@ pub inline fn Frames.read(self, frame: Frame, within: Int, edit out: [u8]) {
 pub inline fn Frames.write(edit self, frame: Frame, within: Int, bytes: [u8]) {
   require frame != zero_frame
   proved require 0 <= within and within + bytes.size <= @page_size
+  claim same_holds(self, old self)
   claim every other: Frame { @holder(other) == (old self).holder(other) }
   claim every other: Frame, i: Int {
     @byte(other, i)
@@ -187,6 +278,7 @@ pub inline fn Frames.write(edit self, frame: Frame, within: Int, bytes: [u8]) {
 // Zeroes a frame from `within` to its end.
 pub fn Frames.zero_from(edit self, frame: Frame, within: Int) {
   proved require 0 <= within
+  claim same_holds(self, old self)
   claim every other: Frame { @holder(other) == (old self).holder(other) }
   claim every other: Frame, i: Int {
     @byte(other, i) == if other == frame and within <= i { 0 } else { (old self).byte(other, i) }
@@ -228,10 +320,26 @@ pub spec fn Frames.holder(self, frame: Frame) -> Holder? {
 // The private copy that a space holds for one of its pages.
 pub spec fn Frames.copy_at(self, space: Id<Space>, page: Int) -> Frame? {
   opaque
+
+  claim if result is some(frame) { @holder(frame) is some(:private_copy(_, _)) }
+
   if Int.min_value() <= page <= Int.max_value() { @copies.get((space, page)) } else { none }
 }
 
-// Memory is whole frames. No frame is vacant twice, or both vacant and held.
+// Whether a space has a copy for a page, and isn't its only holder.
+pub spec fn Frames.is_joint(self, space: Id<Space>, page: Int) -> Bool {
+  @copy_at(space, page) is some(frame) and any other: Id<Space>, at: Int {
+    (other != space or at != page) and @copy_at(other, at) == frame
+  }
+}
+
+// How many frames are used for something.
+pub spec fn Frames.used_frames(self) -> Int {
+  opaque
+  @holders.size()
+}
+
+// Memory is whole frames. Apart from the zero frame, each is either used or listed once as vacant.
 spec fn is_accounted_for(
   size: Int,
   page_size: PageSize,
@@ -241,6 +349,7 @@ spec fn is_accounted_for(
   opaque
   count = page_at(size, page_size)
   size == page_start(count, page_size)
+    and count == 1 + holders.size() + vacant.size
     and (every frame: Frame {
       if holders.has(frame) { 0 < u32(frame) < count }
     })
@@ -250,23 +359,49 @@ spec fn is_accounted_for(
     }
 }
 
-// Each frame's count is the number of sites that have it, and they only have private copies.
+// Each frame's count is the number of sites that hold it. A frame is used as a private copy for
+// just as long as one does.
 spec fn are_counted(
   hold_counts: [Size],
   copies: SpecMap<Site, Frame>,
   holders: SpecMap<Frame, Holder>,
 ) -> Bool {
   opaque
-  (every frame: Frame {
-    (hold_counts.get(Int(u32(frame))) else 0)
-      == copies.entry_list().count(each => each.value == frame)
-  })
-    and every site: Site {
-      if copies.get(site) is some(frame) { holders.get(frame) is some(:private_copy(_, _)) }
+  every frame: Frame {
+    count = hold_counts.get(Int(u32(frame))) else 0
+    count == sites_with(copies, frame)
+      and (count > 0) == (holders.get(frame) is some(:private_copy(_, _)))
+  }
+}
+
+spec fn sites_with(copies: SpecMap<Site, Frame>, frame: Frame) -> Int {
+  copies.entry_list().count(each => each.value == frame)
+}
+
+proof fn counts_are_right(frames: Frames, frame: Frame, space: Id<Space>, page: Int) {
+  require Int.min_value() <= page <= Int.max_value()
+  claim if frames.copy_at(space, page) == frame {
+    (sites_with(frames.copies, frame) > 1) == frames.is_joint(space, page)
+  }
+
+  if frames.copy_at(space, page) == frame {
+    others = frames.copies.without((space, page))
+    prove sites_with(others, frame) == sites_with(frames.copies, frame) - 1
+    if others.entry_list().first_where(each => each.value == frame) is some(other) {
+      prove others.get(other.key) == frame
+      prove frames.copy_at(other.key.0, other.key.1) == frame
+    } else {
+      prove every site: Site { others.get(site) != frame }
     }
+  }
 }
 
 pub spec fn same_frames(now: Frames, before: Frames) -> Bool {
   now.page_size == before.page_size
     and every frame: Frame, i: Int { now.byte(frame, i) == before.byte(frame, i) }
+}
+
+// Each space holds the same frames as before.
+pub spec fn same_holds(now: Frames, before: Frames) -> Bool {
+  every space: Id<Space>, page: Int { now.copy_at(space, page) == before.copy_at(space, page) }
 }

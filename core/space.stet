@@ -1,6 +1,6 @@
 // One address space's regions and page table.
 
-import sorted { SortedMap }
+import sorted { SortedMap, is_ascending }
 import ./file { PageRange }
 import ./frames { Frame, Frames }
 import ./page_map { Page, PageMap }
@@ -92,6 +92,10 @@ pub fn Space.parts_in(self, pages: PageRange) -> List<Region> {
     }
   }
 
+  claim every j in 0..result.size {
+    every i in 0..j { result[i].end <= result[j].first }
+  }
+
   from = @region_at(pages.first)?.first else pages.first
   nearby = @regions.iter().at_least(from).less_than(pages.end)
   prove every page: Int {
@@ -126,6 +130,15 @@ pub fn Space.parts_in(self, pages: PageRange) -> List<Region> {
       }
     }
 
+    // The regions come in order.
+    invariant _rest.is_valid() and not _rest.is_reversed() and is_ascending(_rest.entries())
+    invariant every part in parts, later in _rest.entries() { part.end <= later.key }
+    invariant every j in 0..parts.size {
+      every i in 0..j { parts[i].end <= parts[j].first }
+    }
+
+    prove @regions.get(entry.key) == entry.value
+    prove every later in _rest.entries() { entry.key <= later.key }
     if entry.value.region.part_in(pages.first, pages.end) is some(part) { parts.push(part) }
   }
 
