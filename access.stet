@@ -135,6 +135,7 @@ pub inline fn Machine.store(edit self, space: SpaceId, address: Int, bytes: [u8]
 
   claim if fails { identical(self, old self) }
   claim if succeeds { has_stored(self, old self, space.id, address, bytes) }
+  claim copies_only_as_needed(@memory, old @memory, space.id, address, end)
 
   // What's stored privately never reaches a file, a disk or another address.
   claim if succeeds and (old self).is_private(space.id, address, end) {
@@ -166,6 +167,8 @@ inline fn Machine.store_directly(edit self, space: SpaceId, address: Int, bytes:
     identical(self, old self)
   }
 
+  claim same_holds(@memory, old @memory)
+
   entry = @entry(space, @memory.page_of(address)) else return false
   if @memory.within_page(address) + bytes.size > entry.storable { return false }
 
@@ -185,7 +188,7 @@ inline fn Machine.store_through(
 
   proved require entry_at(@spaces, space, page) == entry
   proved require 0 < bytes.size <= entry.storable - place_in_page(address, @memory.page_size)
-  claim has_stored_piece(self, old self, space, address, bytes)
+  claim has_stored_piece(self, old self, space, address, bytes), same_holds(@memory, old @memory)
 
   proof entry_is_the_holders(self, space, page, entry)
   prove if @place_at(space, address) is some(place) and not @has_copy(space, page) {
@@ -207,6 +210,7 @@ fn Machine.store_pages(edit self, space: SpaceId, address: Int, bytes: [u8]) {
 
   claim if fails { identical(self, old self) }
   claim if succeeds { has_stored(self, old self, space.id, address, bytes) }
+  claim copies_only_as_needed(@memory, old @memory, space.id, address, end)
 
   @check_access(space, address, bytes.size, :store)
   prove @fault_in(space.id, page_at(address, @memory.page_size), :store) is none
@@ -214,6 +218,7 @@ fn Machine.store_pages(edit self, space: SpaceId, address: Int, bytes: [u8]) {
   while done < bytes.size {
     // The pages so far amount to one store of their bytes.
     invariant has_stored(self, old self, space.id, address, bytes[..done])
+    invariant copies_only_as_needed(@memory, old @memory, space.id, address, end)
 
     size = @memory.piece_at(address + done, bytes.size - done).size
     spec middle = self
@@ -227,6 +232,7 @@ fn Machine.store_in_page(edit self, space: SpaceId, address: Int, bytes: [u8]) {
   proved require 0 < bytes.size <= @memory.page_size - place_in_page(address, @memory.page_size)
   proved require @fault_in(space.id, page_at(address, @memory.page_size), :store) is none
   claim has_stored_piece(self, old self, space.id, address, bytes)
+  claim copies_only_as_needed(@memory, old @memory, space.id, address, address + bytes.size)
 
   if @store_directly(space, address, bytes) { return }
 

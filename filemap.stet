@@ -275,7 +275,7 @@ pub fn Machine.truncate(edit self, file: FileId, size: Int) fails Refusal {
   }
 
   claim if is_shortened {
-    has_cut_copies(self, old self, file.id, size)
+    has_cut_copies(self, old self, file.id, size) and moves_no_copy(self, old self)
   } else {
     same_copies(self, old self)
   }

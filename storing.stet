@@ -105,6 +105,25 @@ spec fn has_dirtied_targets(
   }
 }
 
+// A space only gets a new copy of a page that it stores to, and only if it didn't hold one alone.
+// Every other copy stays in its frame, and none has become joint.
+spec fn copies_only_as_needed(
+  now: Frames,
+  before: Frames,
+  space: Id<Space>,
+  first: Int,
+  end: Int,
+) -> Bool {
+  opaque
+  every other: Id<Space>, page: Int {
+    is_needed = other == space
+      and touches(first, end, page, before.page_size)
+      and not before.is_alone(space, page)
+    (is_needed or now.copy_at(other, page) == before.copy_at(other, page))
+      and (before.is_joint(other, page) or not now.is_joint(other, page))
+  }
+}
+
 spec fn Machine.is_private(self, space: Id<Space>, first: Int, end: Int) -> Bool {
   every address in first..end { @sharing_at(space, address) == :private }
 }
@@ -134,6 +153,14 @@ spec fn has_copied(now: Machine, before: Machine, space: Id<Space>, page: Int) -
       } else {
         before.own_byte(other, at)
       }
+  }
+}
+
+// A space holds a copy of a page alone, and it's the same one if it did before. No other has moved.
+spec fn has_own_copy(now: Frames, before: Frames, space: Id<Space>, page: Int) -> Bool {
+  now.is_alone(space, page) and every other: Id<Space>, at: Int {
+    (other == space and at == page and not before.is_alone(space, page))
+      or now.copy_at(other, at) == before.copy_at(other, at)
   }
 }
 
