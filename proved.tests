@@ -14,6 +14,7 @@ test "each law holds of a run that gets to its end" {
     :flush(file, 0, 4),
     :load(space, 8, 12),
     :store(space, 13, copy "XY".bytes),
+    :fork(space),
     :sync(space, 8, 8),
     :map(mapping),
     :unmap(space, 0, 8),
@@ -23,7 +24,7 @@ test "each law holds of a run that gets to its end" {
     :truncate(file, 7),
   ]
 
-  expect match (mapping.sharing, each(0..5)) {
+  expect match (mapping.sharing, each(0..7)) {
     (:shared, 0) => shared_mapping_agrees_with_read(edit machine, mapping, calls, each(5, 7))
     (:shared, 1) => shared_store_is_read(edit machine, mapping, calls, each(5, 7), '!')
     (:private, 0) => private_store_reaches_no_file(edit machine, mapping, calls, 1, '!', file, 1)
@@ -31,6 +32,12 @@ test "each law holds of a run that gets to its end" {
       private_store_reaches_no_mapping(edit machine, mapping, calls, 1, '!', other, 1)
     (_, 2) => only_pages_beyond_the_end_fault(edit machine, mapping, calls, each(7, 8))
     (_, 3) => regained_part_is_zeros(edit machine, mapping, calls, 5, each(0, 5), 12)
+    (_, 5) => {
+      map_and_call(edit machine, mapping, calls)
+      child_sees_what_parent_saw(edit machine, space, each(0, 13, 16))
+    }
+    (:private, 6) =>
+      fork_keeps_stores_apart(edit machine, mapping, calls, 5, '!', each(true, false), 13)
     else => {
       machine.write(file, 3, "abc")
       flush_loses_no_write(edit machine, file, 0, 99)
