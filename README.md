@@ -36,6 +36,7 @@ The demo adds a private mapping, and shortens the file: `stet build demo/main.st
 | `create_file`, `remove_file`, `has_file`, `file_size` | creat, unlink | A removed file lasts until nothing maps it. |
 | `read`, `read_into`, `write`, `truncate` | pread, pwrite, ftruncate | Files are sparse, and can be as long as the largest Int. |
 | `create_space`, `remove_space`, `has_space` | a process | Removing a space unmaps all of it. |
+| `fork`, `copies_held` | fork | A child holds its parent's private copies jointly, until either stores to one. |
 | `map`, `unmap` | mmap, munmap | You choose the address. Unmapping can split a mapping. |
 | `load`, `load_into`, `store` | memory access | These fail with a `Fault`: `unmapped`, `read_only` or `beyond_end`. |
 | `flush`, `flush_range`, `sync` | fsync, msync | These write dirty pages to the simulated disk, and return the contiguous runs. |
@@ -49,11 +50,50 @@ first. Keep each Machine's ids apart: one from another Machine isn't noticed, an
 file or space. `read` and `load` allocate all that they return, so use `read_into` and `load_into` if
 a simulated program chooses the size.
 
-NOTES.md has the finer rules, such as what happens in a file's last page. There's no fork, mprotect,
+NOTES.md has the finer rules, such as what happens in a file's last page. There's no mprotect,
 anonymous memory or eviction. All of a file's data stays in memory, and freed pages are reused but
 not given back to the host until the Machine is dropped. A file also remembers each hole that was
 loaded, until that's cut off or the file goes. That takes up to about 400 bytes for a page, which
 `frames_in_use` doesn't count.
+
+## Forking
+`fork` returns a new space that has its parent's mappings and sees the same bytes. It copies no page.
+`copies_held` counts the private copies that a space holds alone, which removing it would free, and those
+that it holds jointly. A file's own pages are in neither number.
+
+```stet
+import sim/filemap { Machine, Mapping }
+
+fn main() {
+  var machine = Machine.new()
+  file = machine.create_file()
+  machine.write(file, 0, "hello")
+  parent = machine.create_space()
+  machine.map(Mapping { space: parent, address: 0, size: 4096, file, sharing: :private })
+  machine.store(parent, 0, "j")
+
+  child = machine.fork(parent)
+  Console.print("{machine.copies_held(child)}")  // HeldCopies { alone: 0, jointly: 1 }
+
+  machine.store(child, 4, "y")
+  Console.print("{machine.copies_held(child)}")  // HeldCopies { alone: 1, jointly: 0 }
+  Console.print(machine.load(child, 0, 5).utf8_lossy())   // jelly
+  Console.print(machine.load(parent, 0, 5).utf8_lossy())  // jello
+}
+```
+
+The fork itself changes none of the `counts`. It makes the parent's private copies read-only in both
+spaces, and the child starts with entries for just those pages. So page faults are counted like this:
+
+| After a fork | `filled` | `copied` |
+|-|-|-|
+| Either space loads from one of those copies | 0 | 0 |
+| Either stores to one that's still held jointly | 1 | 1 |
+| Either first stores to one that it now holds alone | 1 | 0 |
+| The child touches any other page | as in a new space | as in a new space |
+
+The parent's other pages fault no more than they would have. The entries that a child starts with
+count as `dropped` when it loses them.
 
 ## How it works
 Each space has a page table that's filled on demand, so an access to a page that it has touched is
@@ -61,6 +101,9 @@ one lookup and a copy. Each file has an interval tree of its mappings. A flush u
 written pages' entries read-only, so that the next store dirties them again, and a truncate uses it
 to drop the entries of the lost pages. Each run that's flushed takes a step for every mapping of its
 pages, even one that has no entry there, so 50,000 runs under 1,000 mappings take about a second.
+
+Each private copy has a count of the spaces that hold it. A fork takes a step for each of the parent's
+mappings and each entry in its page table, and `copies_held` takes one for each entry.
 
 These times are from `stet build bench/main.stet -o tmp/bench && tmp/bench`, on one x86-64 core.
 
@@ -71,17 +114,18 @@ These times are from `stet build bench/main.stet -o tmp/bench && tmp/bench`, on 
 | Write a new page of 4 KiB | 1 µs |
 | Flush or truncate 1 GiB that one space has mapped | 2 ms |
 | Map, unmap, or flush or cut off one page, among 100,000 mappings of a file | under 1 µs |
+| Fork a space with 64 MiB of private copies, and remove the child | 130 µs |
 
 ## What's proved
-These hold after any calls, for any page size and any number of mappings, and for a removed file that's
-still mapped.
+These hold after any calls, for any page size and any number of mappings, for forked spaces, and for a
+removed file that's still mapped.
 
 - **Shared mappings and reads agree.** A load through a shared mapping gets the file's bytes, as a
   read does. A write or a shared store changes just the bytes that it names, and dirties just their
   pages. A shared store drops any that are past the file's end.
 - **Private stores stay private.** They can be loaded back, and change no file, no disk and no other
-  address. A private mapping shows the file until it stores to a page, and keeps its copy until that's
-  unmapped or cut off.
+  address, in any space. A private mapping shows the file until it has a copy of a page, from a store or
+  a fork, and keeps that until it's unmapped or cut off.
 - **An access faults exactly when** it touches a page that's unmapped, wholly beyond the file's end, or
   read-only for a store. The fault names the first such address and says why. Nothing changes then,
   including the caller's buffer.
@@ -92,6 +136,11 @@ still mapped.
   is unchanged elsewhere. `sync` asks for just the pages that its range shows through shared
   mappings. The runs from `flush`, `flush_range` and `sync` are just the dirty pages among those, in
   order for each file, and no two could be joined.
+- **A child starts out seeing what its parent sees.** It has the same mappings, bytes and faults. A fork
+  takes no page of memory, and changes no file, no disk, no count and nothing that another space sees.
+- **A private copy is only duplicated when a store needs it,** which is when a space stores to that page
+  and holds it jointly. Shortening a file doesn't split one. It stays in memory for just as long as some
+  space holds it, and `copies_held` gives the exact numbers that a space holds alone and jointly.
 - **Only the affected entries change.** `flush` and `flush_range` make just the shared entries of their
   pages read-only, and a truncate drops or trims just the entries that show what's lost. A flush only
   searches for the mappings of the pages that it writes, and a truncate for those of pages that it cuts.
@@ -105,7 +154,7 @@ still mapped.
   `Refusal` gives a true reason, and the call changes nothing.
 - **No call loops forever.**
 
-proved.stet has short laws for the first five, which compare real calls. The exact claims are on each
+proved.stet has short laws for the first six, which compare real calls. The exact claims are on each
 call, in the terms of meaning.stet and storing.stet, and agreement.stet says what every Machine keeps
 true between calls. The proofs rely on the claims of Stet's own maps and lists. The first `stet prove`
 of a program that imports the package repeats some of them, which takes about a minute.
@@ -116,16 +165,20 @@ a negative size for `load`, the limit of 2^32 frames, and the indexes and sums t
 prove are checked at run time, and panic.
 
 ## What's only tested
-- `counts`, and that a load, a store or a write takes no more page faults and drops no more entries
-  than it needs to.
-- `frames_in_use`, that no frame is lost, and that a removed file goes when its last mapping does.
-- The order of `mappings_in` and `mappings_of`, and that they list nothing twice.
+- `counts`, apart from a fork's leaving them alone, and that a load, a store or a write takes no more
+  page faults and drops no more entries than it needs to.
+- `frames_in_use` after calls other than a fork, that none of a file's frames is lost, and that a removed
+  file goes when its last mapping does.
+- The order of `mappings_in` and `mappings_of`, including where a child's mappings come, and that they
+  list nothing twice.
 - If one store changes a file's page through a shared mapping and also makes a private copy of it,
   what the copy has at the changed bytes.
 - The order of the files in the runs that `sync` returns.
-- That the interval tree stays balanced. The times above are only measured.
+- That the interval tree stays balanced, and that a fork isn't slowed by untouched ranges or by other
+  spaces. The times above are only measured.
 
 tests/model.tests takes random steps in the package and in a plain byte-by-byte version, and compares
 every file, disk, mapping and count after each one. tests/scale.tests has large pages and pages that
 many mappings show, tests/extremes.tests looks for panics at the edges of an Int, tests/gone.tests
-gives every call a stale id, and test/large.stet tries large sizes in built code.
+gives every call a stale id, test/large.stet tries large sizes in built code, and test/forks.sh times
+forks in an optimized build.
