@@ -392,7 +392,6 @@ proof fn counts_are_right(frames: Frames, frame: Frame, space: Id<Space>, page: 
     others = frames.copies.without((space, page))
     prove sites_with(others, frame) == sites_with(frames.copies, frame) - 1
     if others.entry_list().first_where(each => each.value == frame) is some(other) {
-      prove others.get(other.key) == frame
       prove frames.copy_at(other.key.0, other.key.1) == frame
     } else {
       prove every site: Site { others.get(site) != frame }
