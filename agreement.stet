@@ -161,3 +161,21 @@ proof fn entry_is_the_holders(machine: Machine, space: Id<Space>, page: Int, ent
     prove is_right(entry, space, page, linked.region, machine.memory, machine.files)
   }
 }
+
+// Spaces that hold one copy all have it for the same page of the same file.
+proof fn holders_show_one_page(
+  machine: Machine,
+  space: Id<Space>,
+  page: Int,
+  other: Id<Space>,
+  at: Int,
+) {
+  require Int.min_value() <= page <= Int.max_value(), Int.min_value() <= at <= Int.max_value()
+  claim if machine.memory.copy_at(space, page) is some(frame)
+      and machine.memory.copy_at(other, at) == frame {
+    linked_at(machine.spaces, space, page) is some(one)
+      and linked_at(machine.spaces, other, at) is some(another)
+      and one.region.file == another.region.file
+      and one.region.shown_page(page) == another.region.shown_page(at)
+  }
+}
