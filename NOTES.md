@@ -1,7 +1,16 @@
 # Notes
 
 ## Open questions about the spec
-None.
+- **Is the next store still meant to be free if a fork, a flush or a truncate came while its page was
+  read-only?** The ticket for `set_writable` makes no exception, but rules 4, 5 and 7 need three, and I kept
+  the rules. The store costs what it would have if the page had stayed writable when:
+  - a fork has left the page's copy held jointly, since the other holder would see the store (7);
+  - a flush has left the shared page clean, since the store has to dirty it again, and the disk needs a
+    page for its own bytes (5);
+  - the page was cut off the file, since what the store would go into has been erased (4).
+
+  That's judged as the page is made writable. So the store is free if the other holders have let go by
+  then, or the page is dirty again. From then on it's like any other writable page.
 
 ## Rules that must always hold
 1. A shared mapping and an ordinary read always see the same bytes.
@@ -16,7 +25,9 @@ None.
    private stores.
 8. A fork takes no page of memory. A private copy is only duplicated when a store needs it, and is freed
    exactly when its last holder lets go.
-9. All of these hold for forked spaces too.
+9. No store to a read-only page succeeds, whatever was stored there before.
+10. Making a range read-only or writable changes no byte that anyone sees, and takes no page of memory.
+11. All of these hold for forked spaces too.
 
 ## Other rules that a user would notice
 - A private mapping sees the file's changes to a page until it has a copy of that page, which it gets by
@@ -42,6 +53,13 @@ None.
 - A mapping that overlaps another is refused. Neighboring mappings are never merged.
 - Unmapping lets go of private copies, and doesn't flush. Its address is a multiple of the page size too,
   and its rounded end has to fit in an Int, so a size of the largest Int doesn't mean "everything".
+- Making a range read-only or writable takes its address and size as unmapping does, and skips gaps. It
+  splits a mapping that's partly in the range, unless that's already as asked.
+- In `mappings_of`, a mapping that's made read-only or writable keeps its place. If it's split, its first
+  piece does, and the others count as made then.
+- Switching adds no page fault to a load or a store, and changes no count. It doesn't spare the first
+  store to a page its fault, or the first since a flush or a fork that came while the page was writable.
+- A flush doesn't count a read-only page's entry as `protected`.
 - Writing a byte dirties its whole page, even if the byte is unchanged. Truncating dirties nothing.
 - A run covers whole pages, except that it stops at the file's end.
 - `sync` flushes what a range shows through shared mappings, whoever dirtied it, and skips gaps. Its runs
