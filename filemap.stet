@@ -4,7 +4,7 @@ pub module
 
 must terminate
 
-part access, agreement, entries, forking, mappings, meaning, storing
+part access, agreement, entries, forking, mappings, meaning, storing, switching
 
 import idmap { Id, IdMap }
 import ./core/file { File, Offset, PageRange, View, all_pages }

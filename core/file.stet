@@ -66,6 +66,13 @@ pub fn File.remove_view(edit self, view: View, link: Int) {
   @views.remove(view.region.file_first, link)
 }
 
+// Changes a view into one that starts at the same page. It keeps its link, and so its place in
+// order.
+pub fn File.replace_view(edit self, link: Int, view: View) {
+  shown = view.region.file_pages()
+  @views.add(Interval { first: shown.first, end: shown.end, id: link, value: view })
+}
+
 pub fn File.is_mapped(self) -> Bool {
   claim result or every view: View, link: Int { not @has_view(view, link) }
 

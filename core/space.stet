@@ -35,8 +35,14 @@ pub fn Space.new() -> Space {
 pub fn Space.region_at(self, page: Page) -> Region? {
   claim result == @linked_at(page)?.region
 
-  nearest = (try @last_region_from(page)).region
-  if page < nearest.end { nearest } else { none }
+  @linked_region_at(page)?.region
+}
+
+pub fn Space.linked_region_at(self, page: Page) -> LinkedRegion? {
+  claim result == @linked_at(page)
+
+  nearest = try @last_region_from(page)
+  if page < nearest.region.end { nearest } else { none }
 }
 
 // The last region that has a page among `pages`.

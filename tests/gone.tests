@@ -24,6 +24,7 @@ type SpaceCall =
   | remove_space
   | map
   | unmap
+  | set_writable
   | sync
   | mappings_in
   | load
@@ -58,6 +59,7 @@ fn call_on_space(take machine: Machine, call: SpaceCall, space: SpaceId, address
     :remove_space => machine.remove_space(space)
     :map => machine.map(Mapping { space, address: 0, size: size + 1, file, sharing: :shared })
     :unmap => machine.unmap(space, 0, size)
+    :set_writable => machine.set_writable(space, 0, size, false)
     :sync => _ = machine.sync(space, 0, size)
     :mappings_in => _ = machine.mappings_in(space)
     :load => _ = machine.load(space, address, size)
