@@ -9,8 +9,8 @@
     page for its own bytes (5);
   - the page was cut off the file, since what the store would go into has been erased (4).
 
-  That's judged as the page is made writable. So the store is free if the other holders have let go by
-  then, or the page is dirty again. From then on it's like any other writable page.
+  The first two are judged at the store, so it's free if the other holders have let go by then, or the
+  page is dirty again.
 
 ## Rules that must always hold
 1. A shared mapping and an ordinary read always see the same bytes.

@@ -234,6 +234,7 @@ fn Machine.store_in_page(edit self, space: SpaceId, address: Int, bytes: [u8]) {
   claim has_stored_piece(self, old self, space.id, address, bytes)
   claim copies_only_as_needed(@memory, old @memory, space.id, address, address + bytes.size)
 
+  @resume_entry(space, @memory.page_of(address))
   if @store_directly(space, address, bytes) { return }
 
   within = @memory.within_page(address)

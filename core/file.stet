@@ -108,6 +108,8 @@ pub fn File.frame_to_map(edit self, page: Page) -> Frame {
 
 pub fn File.is_mapped_hole(self, page: Page) -> Bool { @cache.get(page) == zero_frame }
 
+pub fn File.is_clean(self, page: Page) -> Bool { @dirty.get(page) is none }
+
 pub fn File.disk_frame(self, page: Page) -> Frame { @dirty.get(page) else @frame(page) }
 
 // Marks a page as dirty, and returns its frame, ready to be written.

@@ -1,4 +1,4 @@
-import filemap { Fault, FileId, HeldCopies, Machine, Mapping, Sharing, SpaceId }
+import filemap { Counts, Fault, FileId, HeldCopies, Machine, Mapping, Sharing, SpaceId }
 import ./helpers { contents, machine_with, on_disk, seen, spans }
 
 // A clean file of three pages, and a space that maps `size` bytes of it at address 0.
@@ -109,4 +109,124 @@ test "a removed file lasts while its only mapping is split and switched" {
   expect seen(edit machine, space, 0, 12) == "abcdefghijkl"
   machine.unmap(space, 0, 12)
   expect not machine.has_file(file) and machine.frames_in_use() == 0
+}
+
+test "a just-in-time compiler switches a page back and forth for free" {
+  sharing = each(Sharing.all)
+  var (machine, _, space) = mapped(sharing)
+  machine.store(space, 0, "A")
+  counts = Counts { filled: 1, copied: Int(sharing == :private) }
+  expect machine.counts == counts and machine.frames_in_use() == 4
+  for _ in 0..1000 {
+    machine.set_writable(space, 0, 4, false)
+    _ = machine.load(space, 0, 4)
+    machine.set_writable(space, 0, 4, true)
+    machine.store(space, 1, "B")
+  }
+
+  expect machine.counts == counts and machine.frames_in_use() == 4
+  expect seen(edit machine, space, 0, 4) == "ABcd"
+  expect layout(machine, space) == [(0, 4, true), (4, 8, true)]
+}
+
+// The space has stored "A" at 0, and then made all of its mapping read-only.
+fn sealed(sharing: Sharing) -> (Machine, FileId, SpaceId) {
+  var (machine, file, space) = mapped(sharing)
+  machine.store(space, 0, "A")
+  machine.set_writable(space, 0, 12, false)
+  (machine, file, space)
+}
+
+// Makes the mapping writable and stores "B" at 1. Returns the page faults, the copies and the pages
+// of memory that this took.
+fn cost_of_store(edit machine: Machine, space: SpaceId) -> (Int, Int, Int) {
+  (before, frames) = (machine.counts, machine.frames_in_use())
+  machine.set_writable(space, 0, 12, true)
+  machine.store(space, 1, "B")
+  after = machine.counts
+  (after.filled - before.filled, after.copied - before.copied, machine.frames_in_use() - frames)
+}
+
+test "a store is still free after its page was made read-only twice, or split from its neighbors" {
+  var (machine, _, space) = sealed(each(Sharing.all))
+  if each(false, true) { machine.set_writable(space, 0, 4, true) }
+  machine.set_writable(space, 0, 4, false)
+  machine.set_writable(space, 4, 4, true)
+  machine.unmap(space, 8, 4)
+  expect cost_of_store(edit machine, space) == (0, 0, 0)
+}
+
+test "switching doesn't spare a page that was only loaded its first store's fault" {
+  sharing = each(Sharing.all)
+  var (machine, file, space) = mapped(sharing)
+  machine.write(file, 0, "1")
+  _ = machine.load(space, 0, 4)
+  machine.set_writable(space, 0, 12, false)
+  copies = Int(sharing == :private)
+  expect cost_of_store(edit machine, space) == (1, copies, copies)
+}
+
+test "a copy that a fork made joint while it was read-only is duplicated by the next store" {
+  var (machine, _, parent) = sealed(:private)
+  child = machine.fork(parent)
+  (storer, other) = each((parent, child), (child, parent))
+  expect cost_of_store(edit machine, storer) == (1, 1, 1)
+  expect seen(edit machine, storer, 0, 4) == "ABcd" and seen(edit machine, other, 0, 4) == "Abcd"
+
+  // Only the parent ever could store to it.
+  expect cost_of_store(edit machine, other) == (Int(other == child), 0, 0)
+}
+
+test "a store is free if the child that held its copy has gone" {
+  var (machine, _, parent) = sealed(:private)
+  child = machine.fork(parent)
+  if each(false, true) { machine.set_writable(parent, 0, 12, true) }
+  machine.remove_space(child)
+  expect cost_of_store(edit machine, parent) == (0, 0, 0)
+}
+
+test "once a page is writable again, a fork or a flush treats it like any other" {
+  sharing = each(Sharing.all)
+  var (machine, file, space) = sealed(sharing)
+  machine.set_writable(space, 0, 12, true)
+  machine.remove_space(machine.fork(space))
+  machine.flush(file)
+  expect machine.counts.protected == Int(sharing == :shared)
+  expect cost_of_store(edit machine, space) == (1, 0, Int(sharing == :shared))
+}
+
+test "a shared store is free after a fork, and a private one after a flush" {
+  sharing = each(Sharing.all)
+  var (machine, file, space) = sealed(sharing)
+  machine.write(file, 3, "!")
+  if sharing == :shared { _ = machine.fork(space) } else { machine.flush(file) }
+  expect cost_of_store(edit machine, space) == (0, 0, 0)
+}
+
+test "a page that was flushed while it was read-only is dirtied by the next store" {
+  var (machine, file, space) = sealed(:shared)
+  machine.flush(file)
+  is_dirty_again = each(false, true)
+  if is_dirty_again { machine.write(file, 0, "A") }
+  expect cost_of_store(edit machine, space) == if is_dirty_again { (0, 0, 0) } else { (1, 0, 1) }
+  expect on_disk(machine, file) == "Abcdefghijkl"
+  expect spans(machine.flush(file)) == [(0, 4)] and on_disk(machine, file) == "ABcdefghijkl"
+}
+
+test "a shared store stops at an end that the file got while the page was read-only" {
+  var (machine, file, space) = sealed(:shared)
+  machine.truncate(file, 2)
+  expect cost_of_store(edit machine, space) == (0, 0, 0)
+  machine.store(space, 1, "XYZ")
+  machine.truncate(file, 4)
+  expect contents(machine, file) == "AX.."
+}
+
+test "a page that was cut off while it was read-only comes back as zeros" {
+  sharing = each(Sharing.all)
+  var (machine, file, space) = sealed(sharing)
+  machine.truncate(file, 0)
+  machine.truncate(file, 4)
+  expect cost_of_store(edit machine, space) == (1, Int(sharing == :private), 1)
+  expect seen(edit machine, space, 0, 4) == ".B.."
 }
