@@ -35,7 +35,7 @@ test "no offset, address or size makes a call panic or lose a frame" (seed: u32)
     offset = extreme(edit rng, page_size)
     sharing = Sharing.all[rng.below(2)]
     {
-      match rng.below(13) {
+      match rng.below(14) {
         0 => machine.write(file, start, bytes)
         1 => machine.truncate(file, size)
         2 => _ = machine.flush_range(file, start, size)
@@ -62,6 +62,7 @@ test "no offset, address or size makes a call panic or lose a frame" (seed: u32)
           expect machine.copies_held(spaces[1]) == machine.copies_held(space)
           spaces.swap(0, rng.below(2))
         }
+        12 => machine.set_writable(space, start, size, rng.below(3) > 0)
         else => for found in machine.mappings_of(file, start, size) {
           expect machine.mappings_in(found.space).has(found)
         }

@@ -19,6 +19,8 @@ type Step =
   | sync
   | map
   | unmap
+  | set_writable
+  | switch_back
   | load
   | store
   | replace_space
@@ -77,6 +79,14 @@ fn World.take_step(edit self, edit rng: Rng) {
       @machine.unmap(@spaces[space], page_address, size)
       @plain.unmap(space, @plain.pages(page_address, size))
     }
+    :set_writable => @set_writable(space, page_address, 2 * size, rng.below(3) > 0)
+    // Another step comes while the space is read-only, so that it meets many paused entries.
+    :switch_back => {
+      (start, span) = (first_page * page_size, 2 * space_pages * page_size)
+      @set_writable(space, start, span, false)
+      @take_step(edit rng)
+      @set_writable(space, start, span, true)
+    }
     :load => @load(space, address, size)
     :store => @store(space, address, bytes)
     :replace_space => if rng.below(8) == 0 {
@@ -111,8 +121,8 @@ fn World.replace_lost_files(edit self) {
   }
 }
 
-fn World.map(edit self, space: Int, address: Int, size: Int, slot: Slot) {
-  mapping = Mapping {
+fn World.mapping_of(self, space: Int, address: Int, size: Int, slot: Slot) -> Mapping {
+  Mapping {
     space: @spaces[space],
     address,
     size,
@@ -121,7 +131,10 @@ fn World.map(edit self, space: Int, address: Int, size: Int, slot: Slot) {
     sharing: if slot.is_private { :private } else { :shared },
     is_writable: slot.is_writable,
   }
+}
 
+fn World.map(edit self, space: Int, address: Int, size: Int, slot: Slot) {
+  mapping = @mapping_of(space, address, size, slot)
   pages = @plain.pages(address, size)
   if pages.any(page => @plain.slots.has((space, page))) {
     expect @machine.map(mapping) fails :overlap
@@ -130,8 +143,13 @@ fn World.map(edit self, space: Int, address: Int, size: Int, slot: Slot) {
 
   @machine.map(mapping)
   for i, page in pages {
-    @plain.slots[(space, page)] = Slot { ..slot, page: slot.page + i }
+    @plain.slots[(space, page)] = Slot { ..slot, page: slot.page + i, is_first: i == 0 }
   }
+}
+
+fn World.set_writable(edit self, space: Int, address: Int, size: Int, is_writable: Bool) {
+  @machine.set_writable(@spaces[space], address, size, is_writable)
+  @plain.set_writable(space, @plain.pages(address, size), is_writable)
 }
 
 fn World.sync(edit self, space: Int, address: Int, size: Int) {
@@ -191,9 +209,16 @@ fn World.compare(take self) {
     expect @machine.copies_held(@spaces[space]) == @plain.copies_held(space)
 
     // Each mapped page is listed once, in order.
-    listed = @machine.mappings_in(@spaces[space])
-      .flat_map(mapping => @plain.pages(mapping.address, mapping.size))
+    mappings = @machine.mappings_in(@spaces[space])
+    listed = mappings.flat_map(mapping => @plain.pages(mapping.address, mapping.size))
     expect listed == @plain.mapped_pages(space).sorted()
+
+    // Mappings are split just where they should be, and each piece is what its first page says.
+    expect mappings.map(mapping => mapping.address / page_size) == @plain.mapping_starts(space)
+    for mapping in mappings {
+      slot = @plain.slots[(space, mapping.address / page_size)]
+      expect mapping == @mapping_of(space, mapping.address, mapping.size, slot)
+    }
 
     for page in first_page..first_page + 2 * space_pages {
       @load(space, page * page_size, page_size)

@@ -18,6 +18,7 @@ pub data Slot {
   page: Int,
   is_private: Bool,
   is_writable: Bool,
+  is_first: Bool = false,  // Whether a mapping starts here.
   own: List<u8>? = none,
   // Every slot has bytes of its own. Those with the same number count as one copy, held jointly.
   copy_number: Int? = none,
@@ -25,7 +26,11 @@ pub data Slot {
   // bytes, would go without a page fault.
   is_touched: Bool = false,
   storable: Int = 0,
+  is_owed_store: Bool = false,  // Whether it could be stored to when it was made read-only.
 }
+
+// The slot, with a page fault for its next store.
+fn Slot.protected(self) -> Slot { Slot { ..self, storable: 0, is_owed_store: false } }
 
 // `slots` is keyed by a space and a page of it.
 pub data PlainMachine {
@@ -55,8 +60,8 @@ pub fn PlainMachine.copies_held(self, space: Int) -> HeldCopies {
 pub fn PlainMachine.fork(edit self, parent: Int, child: Int) {
   for page in @mapped_pages(parent) {
     edit slot = @slots[(parent, page)]
-    if slot.is_private { slot.storable = 0 }
-    inherited = Slot { ..slot, is_touched: slot.own is not none, storable: 0 }
+    if slot.is_private and slot.is_writable { slot = slot.protected() }
+    inherited = Slot { ..slot.protected(), is_touched: slot.own is not none }
     @slots[(child, page)] = inherited
   }
 }
@@ -72,14 +77,34 @@ pub fn PlainMachine.mapped_pages(self, space: Int) -> List<Int> {
 
 fn PlainMachine.drop_entry(edit self, key: (Int, Int)) {
   @counts.dropped += Int(@slots[key].is_touched)
-  @slots[key] = Slot { ..@slots[key], own: none, copy_number: none, is_touched: false, storable: 0 }
+  @slots[key] = Slot { ..@slots[key].protected(), own: none, copy_number: none, is_touched: false }
 }
 
 pub fn PlainMachine.unmap(edit self, space: Int, pages: [Int]) {
   for page in pages.filter(each => @slots.has((space, each))) {
     @drop_entry((space, page))
     @slots.swap_remove((space, page))
+    if edit @slots.get((space, page + 1)) is some(next) { next.is_first = true }
   }
+}
+
+pub fn PlainMachine.set_writable(edit self, space: Int, pages: [Int], is_writable: Bool) {
+  changed = pages.filter(page => @slots.get((space, page))?.is_writable == not is_writable)
+  for page in changed {
+    edit slot = @slots[(space, page)]
+    slot.is_writable = is_writable
+    if slot.storable > 0 { slot.is_owed_store = true }
+    slot.storable = 0
+    if not changed.has(page - 1) { slot.is_first = true }
+    if not changed.has(page + 1) and edit @slots.get((space, page + 1)) is some(next) {
+      next.is_first = true
+    }
+  }
+}
+
+// The first page of each of a space's mappings, in order.
+pub fn PlainMachine.mapping_starts(self, space: Int) -> List<Int> {
+  @mapped_pages(space).sorted().filter(page => @slots[(space, page)].is_first)
 }
 
 pub fn PlainMachine.has_file(self, file: Int) -> Bool {
@@ -152,10 +177,10 @@ pub fn PlainMachine.flush(edit self, file: Int, pages: [Int]) -> List<(Int, Int)
     @files[file].dirty.swap_remove(page)
     @files[file].flushed.add(page)
     for key in @showing(file, page) {
-      if @slots[key].is_private { continue }
+      if @slots[key].is_private or not @slots[key].is_writable { continue }
 
-      @counts.protected += Int(@slots[key].storable > 0)
-      @slots[key].storable = 0
+      @counts.protected += Int(@slots[key].storable > 0 or @slots[key].is_owed_store)
+      @slots[key] = @slots[key].protected()
     }
   }
 
@@ -209,6 +234,13 @@ fn PlainMachine.store_in_page(edit self, key: (Int, Int), within: Int, bytes: [u
   slot = @slots[key]
   start = slot.page * @page_size
   room = if slot.is_private { @page_size } else { @files[slot.file].bytes.size - start }
+
+  // A store that's owed is free, unless it has to copy the page or to dirty it.
+  is_free = slot.is_owed_store
+    and if slot.is_private { @holders(key) == 1 } else { @files[slot.file].dirty.has(slot.page) }
+  if is_free { @allow_stores(key, room) }
+  storable = @slots[key].storable
+
   for i, byte in bytes {
     if slot.is_private {
       var own = @seen(key.0, key.1 * @page_size, @page_size)
@@ -224,9 +256,17 @@ fn PlainMachine.store_in_page(edit self, key: (Int, Int), within: Int, bytes: [u
     @slots[key].copy_number = @counts.copied
   }
 
-  if within < room and within + bytes.size > slot.storable {
+  if within < room and within + bytes.size > storable {
     @counts.filled += 1
-    @slots[key].is_touched = true
-    @slots[key].storable = min(room, @page_size)
+    @allow_stores(key, room)
+  }
+}
+
+fn PlainMachine.allow_stores(edit self, key: (Int, Int), room: Int) {
+  @slots[key] = Slot {
+    ..@slots[key],
+    is_touched: true,
+    storable: min(room, @page_size),
+    is_owed_store: false,
   }
 }
