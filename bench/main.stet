@@ -1,4 +1,4 @@
-// Times the package on a file of 1 GiB, on 100,000 mappings, and on forks.
+// Times the package on a file of 1 GiB, on 100,000 mappings, on forks and on switches.
 
 import filemap { Machine, Mapping }
 import random
@@ -121,8 +121,31 @@ fn forks() {
   })
 }
 
+fn switches() {
+  size = 64 << 20
+  var machine = Machine.new()
+  file = machine.create_file()
+  machine.truncate(file, size)
+  space = machine.create_space()
+  machine.map(Mapping { space, address: base, size, file, sharing: :private })
+  for at in 0..size by page { machine.store(space, base + at, [1]) }
+
+  for (name, span, count) in [("64 MiB of copies", size, 1000), ("one page", page, 1_000_000)] {
+    timed("switch {name} and back, and store", count, () => {
+      for _ in 0..count {
+        machine.set_writable(space, base, span, false)
+        machine.set_writable(space, base, span, true)
+        machine.store(space, base, [2])
+      }
+
+      machine.counts.filled
+    })
+  }
+}
+
 fn main() {
   one_large_file()
   many_mappings()
   forks()
+  switches()
 }

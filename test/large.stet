@@ -66,6 +66,10 @@ fn largest_range(page_size: Int) {
   verify(fault == Fault { address: size, kind: :unmapped }, "a store past the top faults")
   verify(machine.sync(space, 0, Int.max_value()).size == 2, "both ends are flushed")
 
+  machine.set_writable(space, 0, size, false)
+  machine.store(space, size - 1, "!") catch e { fault = e }
+  verify(fault == Fault { address: size - 1, kind: :read_only }, "the top can be made read-only")
+
   child = machine.fork(space)
   machine.remove_file(file)
   machine.remove_space(space)
@@ -74,8 +78,50 @@ fn largest_range(page_size: Int) {
   verify(machine.frames_in_use() == 0, "all memory is freed")
 }
 
+fn huge_switches() {
+  start = Clock.monotonic()
+  size = 1 << 40
+  var machine = Machine.new()
+  file = machine.create_file()
+  machine.truncate(file, size)
+  space = machine.create_space()
+  mapping = Mapping { space, address: 0, size, file, sharing: :private }
+  machine.map(mapping)
+  machine.store(space, 0, "a")
+  machine.store(space, size - 1, "z")
+  for _ in 0..10_000 {
+    machine.set_writable(space, 0, size, false)
+    machine.set_writable(space, 0, size, true)
+  }
+
+  verify(Clock.monotonic() - start < 10s, "1 TiB is switched 10,000 times in less than 10 seconds")
+  verify(machine.mappings_in(space) == [mapping], "it's still one mapping")
+  verify(machine.load(space, 0, 1) + machine.load(space, size - 1, 1) == ['a', 'z'], "it has both")
+}
+
+// This would take minutes if a call took a step for each mapping or entry outside its range.
+fn many_switches() {
+  start = Clock.monotonic()
+  count = 100_000
+  var machine = Machine.new(64)
+  file = machine.create_file()
+  machine.truncate(file, count * 64)
+  space = machine.create_space()
+  machine.map(Mapping { space, address: 0, size: count * 64, file, sharing: :private })
+  machine.store(space, 0, List.filled(count * 64, u8(1)))
+  counts = machine.counts
+  for i in 0..count { machine.set_writable(space, i * 64, 64, false) }
+  machine.set_writable(space, 0, count * 64, true)
+  machine.store(space, 0, List.filled(count * 64, u8(2)))
+  verify(machine.mappings_in(space).size == count, "the pieces aren't merged")
+  verify(machine.counts == counts, "every page is stored to for free")
+  verify(Clock.monotonic() - start < 30s, "the rest of a space doesn't slow a switch down")
+}
+
 fn main() {
   much_data()
   many_mappings()
+  huge_switches()
+  many_switches()
   for page_size in [1, page, 2 << 20] { largest_range(page_size) }
 }
