@@ -43,15 +43,15 @@ fn World.new(page_size: Int, space_count: Int) -> World {
   }
 }
 
-fn World.take_step(edit self, edit rng: Rng) {
+fn World.take_step(edit self, edit rng: Rng, step: Step, space: Int) {
   page_size = @plain.page_size
-  (file, space) = (rng.below(2), rng.below(@spaces.size))
+  file = rng.below(2)
   offset = rng.below(file_pages * page_size)
   address = first_page * page_size + rng.below(space_pages * page_size)
   page_address = address - address % page_size
   size = rng.below(1 + rng.below(3 * page_size + 1))
   bytes = List.filled_by(size, _ => u8(1 + rng.below(255)))
-  match steps[rng.below(steps.size)] {
+  match step {
     :write => {
       @machine.write(@files[file], offset, bytes)
       @plain.write(file, offset, bytes)
@@ -80,20 +80,10 @@ fn World.take_step(edit self, edit rng: Rng) {
       @plain.unmap(space, @plain.pages(page_address, size))
     }
     :set_writable => @set_writable(space, page_address, 2 * size, rng.below(3) > 0)
-    // Another step comes while the space is read-only, so that it meets many paused entries.
-    :switch_back => {
-      (start, span) = (first_page * page_size, 2 * space_pages * page_size)
-      @set_writable(space, start, span, false)
-      @take_step(edit rng)
-      @set_writable(space, start, span, true)
-    }
+    :switch_back => @switch_back(edit rng, space)
     :load => @load(space, address, size)
     :store => @store(space, address, bytes)
-    :replace_space => if rng.below(8) == 0 {
-      @machine.remove_space(@spaces[space])
-      @spaces[space] = @machine.create_space()
-      @plain.unmap(space, @plain.mapped_pages(space))
-    }
+    :replace_space => if rng.below(8) == 0 { @replace_space(space) }
     // The child takes the place of one of the other spaces.
     :fork => if rng.below(2) == 0 {
       child = (space + 1 + rng.below(@spaces.size - 1)) % @spaces.size
@@ -107,6 +97,32 @@ fn World.take_step(edit self, edit rng: Rng) {
     }
   }
 
+  @replace_lost_files()
+}
+
+// Stores to a page, makes it read-only and then writable, and stores to it again. Other steps come
+// in between, which would seldom meet a paused entry by chance.
+fn World.switch_back(edit self, edit rng: Rng, space: Int) {
+  page = rng.choice(@plain.mapped_pages(space)) else return
+  address = page * @plain.page_size
+  @store(space, address, [1])
+  for is_writable in [false, true] {
+    @set_writable(space, address, 1, is_writable)
+    for _ in 0..rng.below(4) {
+      step = [Step.fork, :fork, :flush, :sync, :truncate, :write][rng.below(6)]
+      @take_step(edit rng, step, space)
+    }
+
+    if rng.below(2) == 0 { @replace_space((space + 1) % @spaces.size) }
+  }
+
+  for storer in 0..@spaces.size { @store(storer, address, [2]) }
+}
+
+fn World.replace_space(edit self, space: Int) {
+  @machine.remove_space(@spaces[space])
+  @spaces[space] = @machine.create_space()
+  @plain.unmap(space, @plain.mapped_pages(space))
   @replace_lost_files()
 }
 
@@ -230,7 +246,8 @@ test "the package agrees with its plain version after every step" (seed: u32) {
   var rng = random.new(seed)
   var world = World.new(1 << rng.below(4), 2 + rng.below(3))
   for _ in 0..200 {
-    world.take_step(edit rng)
+    (step, space) = (steps[rng.below(steps.size)], rng.below(world.spaces.size))
+    world.take_step(edit rng, step, space)
     (copy world).compare()
   }
 
