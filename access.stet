@@ -235,7 +235,16 @@ fn Machine.store_in_page(edit self, space: SpaceId, address: Int, bytes: [u8]) {
   claim copies_only_as_needed(@memory, old @memory, space.id, address, address + bytes.size)
 
   @resume_entry(space, @memory.page_of(address))
-  if @store_directly(space, address, bytes) { return }
+  spec resumed = self
+  if not @store_directly(space, address, bytes) { @fill_and_store(space, address, bytes) }
+  proof piece_is_stored_since(self, resumed, old self, space.id, address, bytes)
+}
+
+fn Machine.fill_and_store(edit self, space: SpaceId, address: Int, bytes: [u8]) {
+  proved require 0 < bytes.size <= @memory.page_size - place_in_page(address, @memory.page_size)
+  proved require @fault_in(space.id, page_at(address, @memory.page_size), :store) is none
+  claim has_stored_piece(self, old self, space.id, address, bytes)
+  claim copies_only_as_needed(@memory, old @memory, space.id, address, address + bytes.size)
 
   within = @memory.within_page(address)
   entry = @fill_for_store(space, @memory.page_of(address), within) else return

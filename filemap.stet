@@ -380,6 +380,10 @@ fn Machine.flush_pages(edit self, file: FileId, pages: PageRange) -> List<Run> {
 }
 
 fn Machine.write_back(edit self, file: Id<File>, pages: PageRange) {
+  proved require every page: Int {
+    if pages.has(page) { @is_dirty(file, page) }
+  }
+
   claim has_flushed(self, old self, file, pages)
 
   @protect_entries(file, pages)

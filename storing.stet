@@ -210,6 +210,24 @@ spec fn has_stored_piece(
     }
 }
 
+// A change that nobody can see makes no difference to what a store after it does.
+proof fn piece_is_stored_since(
+  now: Machine,
+  middle: Machine,
+  before: Machine,
+  space: Id<Space>,
+  address: Int,
+  bytes: [u8],
+) {
+  require Int.min_value() <= address <= Int.max_value()
+  require looks_same(middle, before), has_stored_piece(now, middle, space, address, bytes)
+  claim has_stored_piece(now, before, space, address, bytes)
+
+  prove every at: Int { middle.seen(space, at) == before.seen(space, at) } by {
+    same_is_seen(middle, before, space, at)
+  }
+}
+
 // Storing bytes[..done] and then the piece bytes[done..end] stores bytes[..end].
 proof fn pieces_add_up(
   now: Machine,

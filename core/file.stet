@@ -68,7 +68,14 @@ pub fn File.remove_view(edit self, view: View, link: Int) {
 
 // Changes a view into one that starts at the same page. It keeps its link, and so its place in
 // order.
-pub fn File.replace_view(edit self, link: Int, view: View) {
+pub fn File.replace_view(edit self, was: ProofOnly<View>, link: Int, view: View) {
+  proved require @has_view(was, link) and was.region.file_first == view.region.file_first
+  claim every other: View, other_link: Int {
+    @has_view(other, other_link)
+      == (((old self).has_view(other, other_link) and not (other == was and other_link == link))
+        or (other == view and other_link == link))
+  }
+
   shown = view.region.file_pages()
   @views.add(Interval { first: shown.first, end: shown.end, id: link, value: view })
 }
