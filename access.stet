@@ -137,6 +137,13 @@ pub inline fn Machine.store(edit self, space: SpaceId, address: Int, bytes: [u8]
   claim if succeeds { has_stored(self, old self, space.id, address, bytes) }
   claim copies_only_as_needed(@memory, old @memory, space.id, address, end)
 
+  // Once a store has gone to a page, the same store is free.
+  claim if succeeds and (old self).lands_in_one_page(space.id, address, bytes.size) {
+    @is_free_store(space.id, address, bytes.size)
+  }
+
+  claim if (old self).is_free_store(space.id, address, bytes.size) { costs_nothing(self, old self) }
+
   // What's stored privately never reaches a file, a disk or another address.
   claim if succeeds and (old self).is_private(space.id, address, end) {
     is_contained(self, old self, space.id, address, end)
@@ -167,7 +174,7 @@ inline fn Machine.store_directly(edit self, space: SpaceId, address: Int, bytes:
     identical(self, old self)
   }
 
-  claim same_holds(@memory, old @memory)
+  claim same_holds(@memory, old @memory), costs_nothing(self, old self)
 
   entry = @entry(space, @memory.page_of(address)) else return false
   if @memory.within_page(address) + bytes.size > entry.storable { return false }
@@ -189,6 +196,7 @@ inline fn Machine.store_through(
   proved require entry_at(@spaces, space, page) == entry
   proved require 0 < bytes.size <= entry.storable - place_in_page(address, @memory.page_size)
   claim has_stored_piece(self, old self, space, address, bytes), same_holds(@memory, old @memory)
+  claim costs_nothing(self, old self)
 
   proof entry_is_the_holders(self, space, page, entry)
   prove if @place_at(space, address) is some(place) and not @has_copy(space, page) {
@@ -211,6 +219,10 @@ fn Machine.store_pages(edit self, space: SpaceId, address: Int, bytes: [u8]) {
   claim if fails { identical(self, old self) }
   claim if succeeds { has_stored(self, old self, space.id, address, bytes) }
   claim copies_only_as_needed(@memory, old @memory, space.id, address, end)
+  claim if (old self).is_free_store(space.id, address, bytes.size) { costs_nothing(self, old self) }
+  claim if succeeds and (old self).lands_in_one_page(space.id, address, bytes.size) {
+    @is_free_store(space.id, address, bytes.size)
+  }
 
   @check_access(space, address, bytes.size, :store)
   prove @fault_in(space.id, page_at(address, @memory.page_size), :store) is none
@@ -219,6 +231,15 @@ fn Machine.store_pages(edit self, space: SpaceId, address: Int, bytes: [u8]) {
     // The pages so far amount to one store of their bytes.
     invariant has_stored(self, old self, space.id, address, bytes[..done])
     invariant copies_only_as_needed(@memory, old @memory, space.id, address, end)
+    invariant if (old self).is_free_store(space.id, address, bytes.size) {
+      costs_nothing(self, old self)
+        and (done == bytes.size or (done == 0 and identical(self, old self)))
+    }
+
+    invariant if (old self).lands_in_one_page(space.id, address, bytes.size) {
+      (done == 0 and identical(self, old self))
+        or (done == bytes.size and @is_free_store(space.id, address, bytes.size))
+    }
 
     size = @memory.piece_at(address + done, bytes.size - done).size
     spec middle = self
@@ -233,6 +254,10 @@ fn Machine.store_in_page(edit self, space: SpaceId, address: Int, bytes: [u8]) {
   proved require @fault_in(space.id, page_at(address, @memory.page_size), :store) is none
   claim has_stored_piece(self, old self, space.id, address, bytes)
   claim copies_only_as_needed(@memory, old @memory, space.id, address, address + bytes.size)
+  claim if (old self).is_free_store(space.id, address, bytes.size) { costs_nothing(self, old self) }
+  claim if (old self).lands_in_one_page(space.id, address, bytes.size) {
+    @is_free_store(space.id, address, bytes.size)
+  }
 
   @resume_entry(space, @memory.page_of(address))
   spec resumed = self
@@ -245,6 +270,9 @@ fn Machine.fill_and_store(edit self, space: SpaceId, address: Int, bytes: [u8]) 
   proved require @fault_in(space.id, page_at(address, @memory.page_size), :store) is none
   claim has_stored_piece(self, old self, space.id, address, bytes)
   claim copies_only_as_needed(@memory, old @memory, space.id, address, address + bytes.size)
+  claim if (old self).lands_in_one_page(space.id, address, bytes.size) {
+    @is_free_store(space.id, address, bytes.size)
+  }
 
   within = @memory.within_page(address)
   entry = @fill_for_store(space, @memory.page_of(address), within) else return
