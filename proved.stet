@@ -20,6 +20,7 @@ pub type Call =
   | remove_file(FileId)
   | remove_space(SpaceId)
   | fork(SpaceId)
+  | set_writable(SpaceId, Int, Int, Bool)
 
 // A shared mapping shows what a read gets, and zeros after the file's end.
 pub fn shared_mapping_agrees_with_read(
@@ -142,6 +143,13 @@ pub fn regained_part_is_zeros(
   offset = mapping.offset + at
   if not (shorter < machine.file_size(mapping.file) and shorter <= offset < longer) { return true }
 
+  prove machine.still_maps(mapping)
+    and touches(
+      mapping.address,
+      mapping.address + mapping.size,
+      page_at(mapping.address + at, machine.page_size()),
+      machine.page_size(),
+    )
   machine.truncate(mapping.file, shorter)
   machine.truncate(mapping.file, longer)
   machine.read(mapping.file, offset, 1) == [0]
@@ -202,16 +210,92 @@ pub fn fork_keeps_stores_apart(
   machine.load(other, address, 1)[0] == before.load(mapping.space, address, 1)[0]
 }
 
+// Whatever came before, a store to a range that has just been made read-only faults.
+pub fn read_only_range_takes_no_store(
+  edit machine: Machine,
+  space: SpaceId,
+  address: Int,
+  size: Int,
+  at: Size,
+  byte: u8,
+) -> Bool {
+  require at < size
+  claim if succeeds { result }
+
+  machine.set_writable(space, address, size, false)
+  prove touches(
+    address,
+    address + size,
+    page_at(address + at, machine.page_size()),
+    machine.page_size(),
+  )
+  machine.store(space, address + at, [byte]) catch _ { return true }
+  false
+}
+
+// After a switch, any space loads the byte that it would have, or meets the same fault. The switch
+// takes no memory, and nothing is counted.
+pub fn switching_changes_no_byte(
+  edit machine: Machine,
+  space: SpaceId,
+  address: Int,
+  size: Int,
+  is_writable: Bool,
+  viewer: SpaceId,
+  at: Int,
+) -> Bool {
+  claim if succeeds { result }
+
+  var before = copy machine
+  machine.set_writable(space, address, size, is_writable)
+  machine.frames_in_use() == before.frames_in_use()
+    and machine.counts == before.counts
+    and look(edit machine, viewer, at) == look(edit before, viewer, at)
+}
+
+// Once a byte has been stored, storing it again after a switch there and back costs nothing.
+pub fn switching_back_is_free(
+  edit machine: Machine,
+  mapping: Mapping,
+  calls: [Call],
+  at: Size,
+  byte: u8,
+) -> Bool {
+  require at < mapping.size
+  claim if succeeds { result }
+
+  map_and_call(edit machine, mapping, calls)
+  if mapping.sharing == :shared and mapping.offset + at >= machine.file_size(mapping.file) {
+    return true
+  }
+
+  spec page_size = machine.page_size()
+  spec address = mapping.address + at
+  prove touches(
+    mapping.address,
+    mapping.address + mapping.size,
+    page_at(address, page_size),
+    page_size,
+  ) and place_in_page(address, page_size) == place_in_page(mapping.offset + at, page_size)
+
+  machine.store(mapping.space, mapping.address + at, [byte])
+  (counts, frames) = (machine.counts, machine.frames_in_use())
+  machine.set_writable(mapping.space, mapping.address, mapping.size, false)
+  machine.set_writable(mapping.space, mapping.address, mapping.size, true)
+  machine.store(mapping.space, mapping.address + at, [byte])
+  machine.counts == counts and machine.frames_in_use() == frames
+}
+
 // Adds a mapping, and then makes the calls, except for any that would remove it.
 fn map_and_call(edit machine: Machine, mapping: Mapping, calls: [Call]) {
   claim if succeeds {
-    machine.has_mapping(mapping) and lines_up(mapping, machine.page_size())
+    machine.still_maps(mapping) and lines_up(mapping, machine.page_size())
   }
 
   machine.map(mapping)
   for call in calls {
     // No call disturbs the mapping.
-    invariant machine.has_mapping(mapping) and machine.page_size() == (old machine).page_size()
+    invariant machine.still_maps(mapping) and machine.page_size() == (old machine).page_size()
 
     make(edit machine, call, mapping) catch _ { continue }
   }
@@ -220,7 +304,7 @@ fn map_and_call(edit machine: Machine, mapping: Mapping, calls: [Call]) {
 fn make(edit machine: Machine, call: Call, kept: Mapping) {
   proved require place_in_page(kept.address, machine.page_size()) == 0
   claim machine.page_size() == (old machine).page_size()
-  claim if (old machine).has_mapping(kept) { machine.has_mapping(kept) }
+  claim if (old machine).still_maps(kept) { machine.still_maps(kept) }
 
   match call {
     :write(file, offset, bytes) => machine.write(file, offset, bytes)
@@ -237,6 +321,8 @@ fn make(edit machine: Machine, call: Call, kept: Mapping) {
     :remove_file(file) => machine.remove_file(file)
     :remove_space(space) => if space != kept.space { machine.remove_space(space) }
     :fork(space) => _ = machine.fork(space)
+    :set_writable(space, address, size, is_writable) =>
+      machine.set_writable(space, address, size, is_writable)
   }
 }
 

@@ -14,7 +14,9 @@ test "each law holds of a run that gets to its end" {
     :flush(file, 0, 4),
     :load(space, 8, 12),
     :store(space, 13, copy "XY".bytes),
+    :set_writable(space, 12, 8, false),
     :fork(space),
+    :set_writable(space, 8, 8, true),
     :sync(space, 8, 8),
     :map(mapping),
     :unmap(space, 0, 8),
@@ -24,7 +26,7 @@ test "each law holds of a run that gets to its end" {
     :truncate(file, 7),
   ]
 
-  expect match (mapping.sharing, each(0..7)) {
+  expect match (mapping.sharing, each(0..10)) {
     (:shared, 0) => shared_mapping_agrees_with_read(edit machine, mapping, calls, each(5, 7))
     (:shared, 1) => shared_store_is_read(edit machine, mapping, calls, each(5, 7), '!')
     (:private, 0) => private_store_reaches_no_file(edit machine, mapping, calls, 1, '!', file, 1)
@@ -38,6 +40,15 @@ test "each law holds of a run that gets to its end" {
     }
     (:private, 6) =>
       fork_keeps_stores_apart(edit machine, mapping, calls, 5, '!', each(true, false), 13)
+    (_, 7) => switching_back_is_free(edit machine, mapping, calls, 5, '!')
+    (_, 8) => {
+      map_and_call(edit machine, mapping, calls)
+      read_only_range_takes_no_store(edit machine, space, 8, 8, 5, '!')
+    }
+    (_, 9) => {
+      map_and_call(edit machine, mapping, calls)
+      switching_changes_no_byte(edit machine, space, 12, 4, each(true, false), space, each(13, 16))
+    }
     else => {
       machine.write(file, 3, "abc")
       flush_loses_no_write(edit machine, file, 0, 99)

@@ -22,6 +22,10 @@ pub fn Machine.set_writable(edit self, space: SpaceId, address: Int, size: Int, 
     prove @place_at(other, at) == (old self).place_at(other, at)
   }
 
+  claim every other: Id<Space>, page: Int {
+    @fault_in(other, page, :load) == (old self).fault_in(other, page, :load)
+  }
+
   claim identical(@memory, old @memory) and @counts == old @counts
 
   // Any store that would have been free still is, whenever its page is writable.
