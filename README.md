@@ -29,7 +29,8 @@ fn main() {
 }
 ```
 
-The demo adds a private mapping, and shortens the file: `stet build demo/main.stet -o tmp/demo && tmp/demo`.
+The demo adds a private mapping, and shortens the file: `stet build demo/main.stet -o tmp/demo &&
+tmp/demo`.
 
 | A Machine's calls | Like | What they do |
 |-|-|-|
@@ -38,6 +39,7 @@ The demo adds a private mapping, and shortens the file: `stet build demo/main.st
 | `create_space`, `remove_space`, `has_space` | a process | Removing a space unmaps all of it. |
 | `fork`, `copies_held` | fork | A child holds its parent's private copies jointly, until either stores to one. |
 | `map`, `unmap` | mmap, munmap | You choose the address. Unmapping can split a mapping. |
+| `set_writable` | mprotect | Makes a range read-only or writable, and keeps its private copies. This can split a mapping too. |
 | `load`, `load_into`, `store` | memory access | These fail with a `Fault`: `unmapped`, `read_only` or `beyond_end`. |
 | `flush`, `flush_range`, `sync` | fsync, msync | These write dirty pages to the simulated disk, and return the contiguous runs. |
 | `read_disk` | | Returns what a power cut would leave. |
@@ -50,8 +52,8 @@ first. Keep each Machine's ids apart: one from another Machine isn't noticed, an
 file or space. `read` and `load` allocate all that they return, so use `read_into` and `load_into` if
 a simulated program chooses the size.
 
-NOTES.md has the finer rules, such as what happens in a file's last page. There's no mprotect,
-anonymous memory or eviction. All of a file's data stays in memory, and freed pages are reused but
+NOTES.md has the finer rules, such as what happens in a file's last page. There's no anonymous
+memory or eviction. All of a file's data stays in memory, and freed pages are reused but
 not given back to the host until the Machine is dropped. A file also remembers each hole that was
 loaded, until that's cut off or the file goes. That takes up to about 400 bytes for a page, which
 `frames_in_use` doesn't count.
@@ -93,7 +95,44 @@ spaces, and the child starts with entries for just those pages. So page faults a
 | The child touches any other page | as in a new space | as in a new space |
 
 The parent's other pages fault no more than they would have. The entries that a child starts with
-count as `dropped` when it loses them.
+count as `dropped` when it loses them. If a page was made read-only before the fork, see below.
+
+## Making a range read-only or writable
+`set_writable` takes a range of one space, as `unmap` does, and skips its gaps. A mapping that's partly
+in the range is split, unless it's already as asked, and the pieces are never merged again.
+
+```stet
+import sim/filemap { Machine, Mapping }
+
+fn main() {
+  var machine = Machine.new()
+  file = machine.create_file()
+  machine.write(file, 0, "hello")
+  space = machine.create_space()
+  machine.map(Mapping { space, address: 0, size: 4096, file, sharing: :private })
+  machine.store(space, 0, "j")
+
+  machine.set_writable(space, 0, 4096, false)
+  machine.store(space, 4, "y") catch fault { Console.print("{fault.kind}") }  // read_only
+
+  machine.set_writable(space, 0, 4096, true)
+  machine.store(space, 4, "y")
+  Console.print(machine.load(space, 0, 5).utf8_lossy())  // jelly
+  Console.print("{machine.counts.filled} page fault")    // 1 page fault
+}
+```
+
+Switching is free. It changes none of the `counts`, and loads take no more page faults for it. If a page
+took stores without a page fault when it was made read-only, then so it does once it's writable again,
+with these exceptions:
+
+| While the page was read-only | Its next store |
+|-|-|
+| A fork shared its private copy, which is still held jointly | faults, and makes a copy |
+| It was flushed, and the mapping is shared and the page still clean | faults, and takes a page of memory for the disk's bytes |
+| It was cut off the file | is like a first store to it |
+
+Once it's writable, a fork or a flush treats it like any other page.
 
 ## How it works
 Each space has a page table that's filled on demand, so an access to a page that it has touched is
@@ -105,6 +144,9 @@ pages, even one that has no entry there, so 50,000 runs under 1,000 mappings tak
 Each private copy has a count of the spaces that hold it. A fork takes a step for each of the parent's
 mappings and each entry in its page table, and `copies_held` takes one for each entry.
 
+`set_writable` takes a step for each mapping in its range, and for each entry that it makes read-only.
+Such an entry remembers whether it let stores in, and the next store restores it with no page fault.
+
 These times are from `stet build bench/main.stet -o tmp/bench && tmp/bench`, on one x86-64 core.
 
 | Call | Time |
@@ -115,10 +157,12 @@ These times are from `stet build bench/main.stet -o tmp/bench && tmp/bench`, on 
 | Flush or truncate 1 GiB that one space has mapped | 2 ms |
 | Map, unmap, or flush or cut off one page, among 100,000 mappings of a file | under 1 µs |
 | Fork a space with 64 MiB of private copies, and remove the child | 130 µs |
+| Make one page read-only and then writable, and store to it | 200 ns |
+| The same, switching 64 MiB of private copies | 25 µs |
 
 ## What's proved
-These hold after any calls, for any page size and any number of mappings, for forked spaces, and for a
-removed file that's still mapped.
+These hold after any calls, for any page size and any number of mappings, for forked spaces, for ranges
+that were made read-only or writable, and for a removed file that's still mapped.
 
 - **Shared mappings and reads agree.** A load through a shared mapping gets the file's bytes, as a
   read does. A write or a shared store changes just the bytes that it names, and dirties just their
@@ -138,12 +182,19 @@ removed file that's still mapped.
   order for each file, and no two could be joined.
 - **A child starts out seeing what its parent sees.** It has the same mappings, bytes and faults. A fork
   takes no page of memory, and changes no file, no disk, no count and nothing that another space sees.
+- **A switch changes only whether its pages can be stored to,** in just that space. It splits just the
+  mappings that are partly in its range and not already as asked, and merges none. It changes no byte that
+  anyone sees, no private copy, no disk, no dirty page and no count, and takes no page of memory.
+- **Storing again after a switch there and back is free:** it takes no page fault, no copy and no page of
+  memory. That's proved of a store that's within one page and has no byte dropped, with only switches in
+  between.
 - **A private copy is only duplicated when a store needs it,** which is when a space stores to that page
   and holds it jointly. Shortening a file doesn't split one. It stays in memory for just as long as some
   space holds it, and `copies_held` gives the exact numbers that a space holds alone and jointly.
 - **Only the affected entries change.** `flush` and `flush_range` make just the shared entries of their
-  pages read-only, and a truncate drops or trims just the entries that show what's lost. A flush only
-  searches for the mappings of the pages that it writes, and a truncate for those of pages that it cuts.
+  dirty pages read-only, and a truncate drops or trims just the entries that show what's lost. A flush
+  only searches for the mappings of the pages that it writes, and a truncate for those of pages that it
+  cuts.
 - **Every mapping is found.** `mappings_of` lists each mapping that shows some of a range, and
   `mappings_in` each of a space's. They list them whole, and list no other. A search of the interval
   tree compares at most 1 + 2 × depth × (found + 1) intervals' starts, however many it holds.
@@ -154,10 +205,10 @@ removed file that's still mapped.
   `Refusal` gives a true reason, and the call changes nothing.
 - **No call loops forever.**
 
-proved.stet has short laws for the first six, which compare real calls. The exact claims are on each
-call, in the terms of meaning.stet and storing.stet, and agreement.stet says what every Machine keeps
-true between calls. The proofs rely on the claims of Stet's own maps and lists. The first `stet prove`
-of a program that imports the package repeats some of them, which takes about a minute.
+proved.stet has short laws for the first eight, which compare real calls. The exact claims are on each
+call, in the terms of meaning.stet, storing.stet and switching.stet, and agreement.stet says what every
+Machine keeps true between calls. The proofs rely on the claims of Stet's own maps and lists. The first
+`stet prove` of a program that imports the package repeats some of them, which takes about a minute.
 
 ## What's checked at run time
 The proofs are about calls that return, and the package isn't proved free of panics. An id that's gone,
@@ -165,20 +216,21 @@ a negative size for `load`, the limit of 2^32 frames, and the indexes and sums t
 prove are checked at run time, and panic.
 
 ## What's only tested
-- `counts`, apart from a fork's leaving them alone, and that a load, a store or a write takes no more
-  page faults and drops no more entries than it needs to.
-- `frames_in_use` after calls other than a fork, that none of a file's frames is lost, and that a removed
-  file goes when its last mapping does.
-- The order of `mappings_in` and `mappings_of`, including where a child's mappings come, and that they
-  list nothing twice.
+- `counts`, apart from what's said above of forks and switches, and that a load, a store or a write takes
+  no more page faults and drops no more entries than it needs to.
+- What a store costs when other calls, such as loads, forks or flushes, came while its page was read-only.
+- `frames_in_use` after calls other than a fork, a switch or a free store, that none of a file's frames
+  is lost, and that a removed file goes when its last mapping does.
+- The order of `mappings_in` and `mappings_of`, including where a child's mappings and split ones come,
+  and that they list nothing twice.
 - If one store changes a file's page through a shared mapping and also makes a private copy of it,
   what the copy has at the changed bytes.
 - The order of the files in the runs that `sync` returns.
-- That the interval tree stays balanced, and that a fork isn't slowed by untouched ranges or by other
-  spaces. The times above are only measured.
+- That the interval tree stays balanced, and that neither a fork nor a switch is slowed by untouched
+  ranges, nor a fork by other spaces. The times above are only measured.
 
 tests/model.tests takes random steps in the package and in a plain byte-by-byte version, and compares
 every file, disk, mapping and count after each one. tests/scale.tests has large pages and pages that
-many mappings show, tests/extremes.tests looks for panics at the edges of an Int, tests/gone.tests
-gives every call a stale id, test/large.stet tries large sizes in built code, and test/forks.sh times
-forks in an optimized build.
+many mappings show, tests/extremes.tests looks for panics at the edges of an Int, tests/gone.tests gives
+every call a stale id, test/large.stet tries large sizes and times switches in built code, and
+test/forks.sh times forks in an optimized build.
