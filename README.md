@@ -182,24 +182,26 @@ that were made read-only or writable, and for a removed file that's still mapped
   order for each file, and no two could be joined.
 - **A child starts out seeing what its parent sees.** It has the same mappings, bytes and faults. A fork
   takes no page of memory, and changes no file, no disk, no count and nothing that another space sees.
-- **A switch changes only whether its pages can be stored to,** in just that space. It splits just the
-  mappings that are partly in its range and not already as asked, and merges none. It changes no byte that
-  anyone sees, no private copy, no disk, no dirty page and no count, and takes no page of memory.
-- **Storing again after a switch there and back is free:** it takes no page fault, no copy and no page of
-  memory. That's proved of a store that's within one page and has no byte dropped, with only switches in
-  between.
+- **A switch (`set_writable`) changes only whether its pages can be stored to,** in just that space. It
+  splits just the mappings that are partly in its range and not already as asked, and merges none. It
+  changes no byte that anyone sees, no private copy, no disk, no dirty page and no count, and takes no
+  page of memory.
+- **Switching back is free.** Store to a page, make it read-only and then writable, and the same store
+  takes no page fault, no copy and no page of memory. That's proved of a store within one page, with no
+  other calls in between. It isn't true of a shared store that runs past the file's end, which takes a
+  page fault every time (see REVIEWS.md).
 - **A private copy is only duplicated when a store needs it,** which is when a space stores to that page
   and holds it jointly. Shortening a file doesn't split one. It stays in memory for just as long as some
   space holds it, and `copies_held` gives the exact numbers that a space holds alone and jointly.
-- **Only the affected entries change.** `flush` and `flush_range` make just the shared entries of their
-  dirty pages read-only, and a truncate drops or trims just the entries that show what's lost. A flush
-  only searches for the mappings of the pages that it writes, and a truncate for those of pages that it
-  cuts.
+- **Flushing or shortening changes only the affected page table entries.** `flush` and `flush_range` make
+  just the shared entries of their dirty pages read-only, and a truncate drops or trims just the entries
+  that show what's lost. They only search for the mappings of the pages that they write or cut. That
+  `sync` leaves other entries alone is only tested.
 - **Every mapping is found.** `mappings_of` lists each mapping that shows some of a range, and
   `mappings_in` each of a space's. They list them whole, and list no other. A search of the interval
-  tree compares at most 1 + 2 × depth × (found + 1) intervals' starts, however many it holds.
-  That the tree stays shallow is only tested.
-- **Mapping and unmapping change only their own pages,** and no byte of a file that still exists.
+  tree looks at no more than 1 + 2 × depth × (found + 1) mappings, where depth is the tree's.
+- **Mapping and unmapping change only their own pages,** and no byte of a file that still exists. That
+  they merge no mappings, and split none but at the ends of an unmapped range, is only tested.
 - **A file or a space only goes if it's removed,** and a file is never freed while it's mapped.
 - **A call is refused exactly when** its numbers are bad or its mapping overlaps another. The
   `Refusal` gives a true reason, and the call changes nothing.
@@ -216,9 +218,10 @@ a negative size for `load`, the limit of 2^32 frames, and the indexes and sums t
 prove are checked at run time, and panic.
 
 ## What's only tested
-- `counts`, apart from what's said above of forks and switches, and that a load, a store or a write takes
-  no more page faults and drops no more entries than it needs to.
-- What a store costs when other calls, such as loads, forks or flushes, came while its page was read-only.
+- `counts`, apart from what's said above of forks and switches. That includes how many page faults a load
+  or a store takes, and how many entries a store or a write drops.
+- What a store costs after a switch back, if it crosses pages or if other calls came in between, such as
+  loads, forks or flushes.
 - `frames_in_use` after calls other than a fork, a switch or a free store, that none of a file's frames
   is lost, and that a removed file goes when its last mapping does.
 - The order of `mappings_in` and `mappings_of`, including where a child's mappings and split ones come,
