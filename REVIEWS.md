@@ -51,3 +51,56 @@ README.md or NOTES.md names each of these gaps, and each did just what they say.
 - 200,000 pages at strides of 1 to 2^38 pages, each stored to, switched, synced, unmapped and cut off
   (about 1 s), 5 million generations of forks (2.5 s), a file of 5 GiB in pages of 1 GiB, and a flush of
   50,000 runs under 1,000 mappings (0.4 s).
+
+## 2027-01-07, at 5a6627b
+This review looked where the one above didn't. I found two more bugs, both about cost, and no wrong byte,
+wrong `Fault` or lost write. The code hasn't changed, so the two bugs above are still open.
+
+### Bugs
+**1. Each time a file grows within its last page, a shared page that's mapped and dirty faults again.**
+- Input: pages are 4096 bytes. A space maps 1 MiB of an empty file, shared, and appends to it as a log
+  does. For each record of 8 bytes, it extends the file by 8 with `truncate`, and then stores the record.
+  No store runs past the file's end, so this isn't bug 1 above.
+- Right answer: `counts.filled` is 256, one for each page. Nothing flushes, forks, shortens or switches,
+  and neither README.md nor NOTES.md says that growing a file costs a page fault.
+- What it did: `filled` was 131,072, so a simulator would charge 512 times too much. It was 256 when the
+  file grew a page at a time. Growing by `write` does it too: 512 faults for 512 records in one page.
+- It also breaks "Switching adds no page fault to a load or a store", in NOTES.md. Pages are 4 bytes, and
+  a space maps the file "a" at 0, shared. Store "A" at 0, extend the file to 2, make the page read-only and
+  then writable, store "A" at 0, extend it to 3, store "B" at 1, and store "C" at 2. The last store
+  faults, and without the switch it doesn't. The total is 2 either way.
+- The plain version in tests/ counts these faults too.
+
+**2. With huge pages, shortening a file takes minutes if many spaces hold one copy of its last page.**
+- Input: pages are 2 MiB, and a file has 100,000 bytes. A space maps it privately, stores one byte, and
+  forks 10,000 times. The file is then shortened by 64 bytes, 1,000 times.
+- Right answer: under a second. There's one copy to cut, and `frames_in_use` is 2 throughout. It takes
+  0.07 s with no children, and a truncate under 10,000 mappings with no entries takes 0.2 ms.
+- What it did: it took 239 s in an optimized build, 25 s with 1,000 children and 2.4 s with 100. With pages
+  of 1 GiB and 2,000 children, a single truncate took 95 s.
+
+### For the owner to decide
+- **A regained part isn't always zeros in a private mapping,** though SPEC.md makes no exception. Rule 4 in
+  NOTES.md allows this. Pages are 4 bytes, and "abcd" is shortened to 1. A private mapping stores "XY"
+  at 2, and the file is extended to 4. The mapping loads "a", a zero and "XY". A read has three zeros.
+- **Replacing a removed file's only mapping ends the simulator.** The comment on `map` says to unmap
+  first, to do what MAP_FIXED does. That frees the file, with its bytes, and so mapping it again panics.
+  README.md does say that a removed file lasts until nothing maps it. A simulator whose program still has
+  the file open has to put off `remove_file` until it's closed.
+- **Idle mappings slow each truncate, as they do each run of a flush.** README.md only warns of the flush.
+  Cutting a sparse file of 1 GiB a page at a time took 45 s under 10,000 idle children, and 0.01 s with
+  none. A flush of 50,000 runs under 10,000 private mappings took 4 s. No entry was affected in either.
+
+### What I tried
+- 32 million random calls on two Machines, only one of which was ever switched, with loads, stores, writes,
+  truncates, forks, exits, flushes and syncs between the switches. Bytes, runs, `copied`, `dropped` and
+  `frames_in_use` agreed, and the switched one never took more faults. That missed the case in bug 1,
+  which I found by reading.
+- Every call that takes an id, but for the `has_` ones, with a stale id and nothing to do, in an optimized
+  build and after a new file and space had been made. Each panicked.
+- A mapping switched into 2 million pieces, and then stored to, forked, synced, cut off and unmapped (about
+  1 s each), and 500,000 removed files that one space maps, syncs and drops (1 s).
+- 10 million rounds of creating, mapping and removing a file and a space, in which host memory didn't grow.
+  A space that once had 2 million scattered copies was no slower afterwards.
+- `stet prove` and `stet release` of a program that imports the package, and the demo, which all work.
+  The benchmark's times were within a factor of 2 of README.md's, but for a new page, which took 3 µs.
