@@ -137,7 +137,7 @@ pub inline fn Machine.store(edit self, space: SpaceId, address: Int, bytes: [u8]
   claim if succeeds { has_stored(self, old self, space.id, address, bytes) }
   claim copies_only_as_needed(@memory, old @memory, space.id, address, end)
 
-  // Once a store has gone to a page, the same store is free.
+  // Once a store has gone to a page, any store to that page is free.
   claim if succeeds and (old self).lands_in_one_page(space.id, address, bytes.size) {
     @is_free_store(space.id, address, bytes.size)
   }

@@ -73,6 +73,15 @@ pub type Machine {
       if (old @spaces).has(space) { @spaces.has(space) }
     }
   }
+  // No call brings on a needless page fault for a store. These helpers take entries back just
+  // before their pages are flushed, cut off, unmapped or shared with a child.
+  claim every method except [
+    protect_entries,
+    cut_entries,
+    drop_lost_entries,
+    drop_entries,
+    protect_copies,
+  ] { keeps_free_stores(self, old self) }
 
 pub fn Machine.new(page_size: PageSize = 4096) -> Machine {
   claim result.page_size() == page_size

@@ -142,6 +142,48 @@ spec fn is_contained(
   }
 }
 
+// Whether a store would have nothing to dirty or to copy. The page is shared and dirty, or else
+// it's a copy that the space holds alone.
+spec fn Machine.is_ready(self, space: Id<Space>, page: Int) -> Bool {
+  slot = @slot_at(space, page) else return false
+  match slot.sharing {
+    :shared => @is_dirty(slot.file, slot.file_page)
+    :private => @memory.is_alone(space, page)
+  }
+}
+
+// Whether stores to a page take no page fault, whenever it's writable. Where its file ends has no
+// part in that.
+spec fn Machine.takes_free_stores(self, space: Id<Space>, page: Int) -> Bool {
+  entry = entry_at(@spaces, space, page) else return false
+  entry.storable > 0 or (entry.is_paused and @is_ready(space, page))
+}
+
+// A page that took free stores still does, unless it's unmapped, or has to be dirtied or copied.
+spec fn keeps_free_stores(now: Machine, before: Machine) -> Bool {
+  every space: Id<Space>, page: Int {
+    if before.takes_free_stores(space, page) and now.is_ready(space, page) {
+      now.takes_free_stores(space, page)
+    }
+  }
+}
+
+spec fn Machine.is_free_store(self, space: Id<Space>, address: Int, size: Int) -> Bool {
+  place_in_page(address, @memory.page_size) + size <= @memory.page_size
+    and @takes_free_stores(space, page_at(address, @memory.page_size))
+}
+
+// Whether a store is all in one page, and not all of its bytes would be dropped.
+spec fn Machine.lands_in_one_page(self, space: Id<Space>, address: Int, size: Int) -> Bool {
+  0 < size <= @memory.page_size - place_in_page(address, @memory.page_size)
+    and (@sharing_at(space, address) == :private or @target_of(space, address) is not none)
+}
+
+// There has been no page fault and no copy, and no page of memory has been taken.
+spec fn costs_nothing(now: Machine, before: Machine) -> Bool {
+  now.counts == before.counts and now.memory.used_frames() == before.memory.used_frames()
+}
+
 // The rest is for the proof.
 
 // A page has a copy now, which starts as what it showed, and nothing else has changed.

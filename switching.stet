@@ -30,7 +30,7 @@ pub fn Machine.set_writable(edit self, space: SpaceId, address: Int, size: Int, 
 
   // Any store that would have been free still is, whenever its page is writable.
   claim every other: Id<Space>, page: Int {
-    @free_room(other, page) >= (old self).free_room(other, page)
+    if (old self).takes_free_stores(other, page) { @takes_free_stores(other, page) }
   }
 
   pages = @whole_pages(address, size)
@@ -203,7 +203,9 @@ fn Machine.pause_entries(edit self, space: Id<Space>, pages: PageRange) {
 fn Machine.resume_entry(edit self, space: SpaceId, page: Page) {
   proved require @fault_in(space.id, page, :store) is none
   claim looks_same(self, old self), costs_nothing(self, old self)
-  claim (entry_at(@spaces, space.id, page)?.storable else 0) >= (old self).free_room(space.id, page)
+  claim if (old self).takes_free_stores(space.id, page) {
+    (entry_at(@spaces, space.id, page)?.storable else 0) > 0
+  }
 
   entry = @entry(space, page) else return
   if not entry.is_paused { return }
@@ -295,41 +297,6 @@ spec fn Machine.paused_entry(self, space: Id<Space>, page: Int, is_sealed: Bool)
   entry = try entry_at(@spaces, space, page)
   if not is_sealed { return entry }
   Entry { frame: entry.frame, is_paused: entry.is_paused or entry.storable > 0 }
-}
-
-// How many of a page's bytes a store can go to with no page fault, whenever the page is writable.
-spec fn Machine.free_room(self, space: Id<Space>, page: Int) -> Int {
-  entry = entry_at(@spaces, space, page) else return 0
-  if not entry.is_paused { return entry.storable }
-
-  slot = @slot_at(space, page) else return 0
-  page_size = @memory.page_size
-  match slot.sharing {
-    :private => if @memory.is_alone(space, page) { page_size } else { 0 }
-    :shared => if @is_dirty(slot.file, slot.file_page) {
-      min(page_size, (@size_of(slot.file) else 0) - page_start(slot.file_page, page_size))
-    } else {
-      0
-    }
-  }
-}
-
-spec fn Machine.is_free_store(self, space: Id<Space>, address: Int, size: Int) -> Bool {
-  place_in_page(address, @memory.page_size) + size
-    <= @free_room(space, page_at(address, @memory.page_size))
-}
-
-// Whether a store is all in one page, and none of its bytes would be dropped.
-spec fn Machine.lands_in_one_page(self, space: Id<Space>, address: Int, size: Int) -> Bool {
-  place = @place_at(space, address) else return false
-  0 < size <= @memory.page_size - place_in_page(address, @memory.page_size)
-    and (@sharing_at(space, address) == :private
-      or place.offset + size <= (@size_of(place.file) else 0))
-}
-
-// There has been no page fault and no copy, and no page of memory has been taken.
-spec fn costs_nothing(now: Machine, before: Machine) -> Bool {
-  now.counts == before.counts and now.memory.used_frames() == before.memory.used_frames()
 }
 
 // The region that has a page also has its own first page from `first` on, if there is one.

@@ -21,6 +21,7 @@ type Step =
   | unmap
   | set_writable
   | switch_back
+  | move_end
   | load
   | store
   | replace_space
@@ -56,10 +57,7 @@ fn World.take_step(edit self, edit rng: Rng, step: Step, space: Int) {
       @machine.write(@files[file], offset, bytes)
       @plain.write(file, offset, bytes)
     }
-    :truncate => {
-      @machine.truncate(@files[file], offset)
-      @plain.truncate(file, offset)
-    }
+    :truncate => @truncate(file, offset)
     :flush => {
       runs = @machine.flush_range(@files[file], offset, 3 * size)
       expect spans(runs) == @plain.flush(file, @plain.pages(offset, 3 * size))
@@ -81,6 +79,7 @@ fn World.take_step(edit self, edit rng: Rng, step: Step, space: Int) {
     }
     :set_writable => @set_writable(space, page_address, 2 * size, rng.below(3) > 0)
     :switch_back => @switch_back(edit rng, space)
+    :move_end => @move_end(edit rng, space)
     :load => @load(space, address, size)
     :store => @store(space, address, bytes)
     :replace_space => if rng.below(8) == 0 { @replace_space(space) }
@@ -117,6 +116,23 @@ fn World.switch_back(edit self, edit rng: Rng, space: Int) {
   }
 
   for storer in 0..@spaces.size { @store(storer, address, [2]) }
+}
+
+// Moves a file's end around in a mapped page, and stores on both sides of it.
+fn World.move_end(edit self, edit rng: Rng, space: Int) {
+  page = rng.choice(@plain.mapped_pages(space)) else return
+  (slot, page_size) = (copy @plain.slots[(space, page)], @plain.page_size)
+  for _ in 0..3 {
+    @truncate(slot.file, slot.page * page_size + 1 + rng.below(page_size))
+    within = rng.below(page_size)
+    bytes = List.filled(1 + rng.below(page_size - within), u8(1 + rng.below(255)))
+    @store(space, page * page_size + within, bytes)
+  }
+}
+
+fn World.truncate(edit self, file: Int, size: Int) {
+  @machine.truncate(@files[file], size)
+  @plain.truncate(file, size)
 }
 
 fn World.replace_space(edit self, space: Int) {

@@ -22,15 +22,15 @@ pub data Slot {
   own: List<u8>? = none,
   // Every slot has bytes of its own. Those with the same number count as one copy, held jointly.
   copy_number: Int? = none,
-  // These only decide the counts. They say whether a load, and a store to how many of the page's
-  // bytes, would go without a page fault.
+  // These only decide the counts. They say whether a load, and whether a store, would go without a
+  // page fault. Where the file ends has no part in that.
   is_touched: Bool = false,
-  storable: Int = 0,
+  takes_stores: Bool = false,
   is_owed_store: Bool = false,  // Whether it could be stored to when it was made read-only.
 }
 
 // The slot, with a page fault for its next store.
-fn Slot.protected(self) -> Slot { Slot { ..self, storable: 0, is_owed_store: false } }
+fn Slot.protected(self) -> Slot { Slot { ..self, takes_stores: false, is_owed_store: false } }
 
 // `slots` is keyed by a space and a page of it.
 pub data PlainMachine {
@@ -93,8 +93,8 @@ pub fn PlainMachine.set_writable(edit self, space: Int, pages: [Int], is_writabl
   for page in changed {
     edit slot = @slots[(space, page)]
     slot.is_writable = is_writable
-    if slot.storable > 0 { slot.is_owed_store = true }
-    slot.storable = 0
+    if slot.takes_stores { slot.is_owed_store = true }
+    slot.takes_stores = false
     if not changed.has(page - 1) { slot.is_first = true }
     if not changed.has(page + 1) and edit @slots.get((space, page + 1)) is some(next) {
       next.is_first = true
@@ -148,9 +148,7 @@ pub fn PlainMachine.truncate(edit self, file: Int, size: Int) {
       continue
     }
 
-    edit slot = @slots[key]
-    if not slot.is_private { slot.storable = min(slot.storable, size - start) }
-    if edit slot.own is some(own) {
+    if edit @slots[key].own is some(own) {
       for i in 0..@page_size {
         if start + i >= size { own[i] = 0 }
       }
@@ -179,7 +177,7 @@ pub fn PlainMachine.flush(edit self, file: Int, pages: [Int]) -> List<(Int, Int)
     for key in @showing(file, page) {
       if @slots[key].is_private or not @slots[key].is_writable { continue }
 
-      @counts.protected += Int(@slots[key].storable > 0 or @slots[key].is_owed_store)
+      @counts.protected += Int(@slots[key].takes_stores or @slots[key].is_owed_store)
       @slots[key] = @slots[key].protected()
     }
   }
@@ -238,8 +236,8 @@ fn PlainMachine.store_in_page(edit self, key: (Int, Int), within: Int, bytes: [u
   // A store that's owed is free, unless it has to copy the page or to dirty it.
   is_free = slot.is_owed_store
     and if slot.is_private { @holders(key) == 1 } else { @files[slot.file].dirty.has(slot.page) }
-  if is_free { @allow_stores(key, room) }
-  storable = @slots[key].storable
+  if is_free { @allow_stores(key) }
+  is_fault = within < room and not @slots[key].takes_stores
 
   for i, byte in bytes {
     if slot.is_private {
@@ -256,17 +254,12 @@ fn PlainMachine.store_in_page(edit self, key: (Int, Int), within: Int, bytes: [u
     @slots[key].copy_number = @counts.copied
   }
 
-  if within < room and within + bytes.size > storable {
+  if is_fault {
     @counts.filled += 1
-    @allow_stores(key, room)
+    @allow_stores(key)
   }
 }
 
-fn PlainMachine.allow_stores(edit self, key: (Int, Int), room: Int) {
-  @slots[key] = Slot {
-    ..@slots[key],
-    is_touched: true,
-    storable: min(room, @page_size),
-    is_owed_store: false,
-  }
+fn PlainMachine.allow_stores(edit self, key: (Int, Int)) {
+  @slots[key] = Slot { ..@slots[key], is_touched: true, takes_stores: true, is_owed_store: false }
 }
