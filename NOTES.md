@@ -27,13 +27,19 @@
    exactly when its last holder lets go.
 9. No store to a read-only page succeeds, whatever was stored there before.
 10. Making a range read-only or writable changes no byte that anyone sees, and takes no page of memory.
-11. All of these hold for forked spaces too.
+11. Once a space has dirtied a shared page, storing there again takes no page fault until it's flushed,
+    cut off or unmapped. It doesn't matter where the file's end has moved, whether the store runs past
+    it, or whether the page was switched there and back.
+12. A shared store past the file's end never shows up when the file grows.
+13. All of these hold for forked spaces too.
 
 ## Other rules that a user would notice
 - A private mapping sees the file's changes to a page until it has a copy of that page, which it gets by
   storing to it or from its parent at a fork.
 - A shared store past the file's end, but inside its last page, succeeds. Those bytes are dropped, so
-  they still load as zero.
+  they still load as zero. If all of them are, it dirties nothing and counts nothing.
+- Page faults go by address. A space that maps one page of a file twice takes a first store's fault at
+  each, and a child takes its own for a shared page that its parent had dirtied.
 - A private store past the file's end, but inside its last page, is kept, even if the file then grows.
   Shortening the file to that byte or less erases it.
 - Shortening a file cuts private copies to the byte. One that's held jointly is cut for all its holders,

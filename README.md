@@ -188,8 +188,7 @@ that were made read-only or writable, and for a removed file that's still mapped
   page of memory.
 - **Switching back is free.** Store to a page, make it read-only and then writable, and the same store
   takes no page fault, no copy and no page of memory. That's proved of a store within one page, with no
-  other calls in between. It isn't true of a shared store that runs past the file's end, which takes a
-  page fault every time (see REVIEWS.md).
+  other calls in between.
 - **A private copy is only duplicated when a store needs it,** which is when a space stores to that page
   and holds it jointly. Shortening a file doesn't split one. It stays in memory for just as long as some
   space holds it, and `copies_held` gives the exact numbers that a space holds alone and jointly.

@@ -261,6 +261,13 @@ fn Machine.store_in_page(edit self, space: SpaceId, address: Int, bytes: [u8]) {
 
   @resume_entry(space, @memory.page_of(address))
   spec resumed = self
+  prove if (old self).is_free_store(space.id, address, bytes.size) {
+    page = page_at(address, @memory.page_size)
+    entry_at(@spaces, space.id, page) is some(entry)
+      and entry.storable > 0
+      and (@slot_at(space.id, page)?.sharing == :shared or entry.storable == @memory.page_size)
+  }
+
   if not @store_directly(space, address, bytes) { @fill_and_store(space, address, bytes) }
   proof piece_is_stored_since(self, resumed, old self, space.id, address, bytes)
 }
@@ -272,6 +279,10 @@ fn Machine.fill_and_store(edit self, space: SpaceId, address: Int, bytes: [u8]) 
   claim copies_only_as_needed(@memory, old @memory, space.id, address, address + bytes.size)
   claim if (old self).lands_in_one_page(space.id, address, bytes.size) {
     @is_free_store(space.id, address, bytes.size)
+  }
+
+  claim if (old self).is_open_and_shared(space.id, page_at(address, old @memory.page_size)) {
+    costs_nothing(self, old self)
   }
 
   within = @memory.within_page(address)

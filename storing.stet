@@ -186,6 +186,12 @@ spec fn costs_nothing(now: Machine, before: Machine) -> Bool {
 
 // The rest is for the proof.
 
+// Whether a page is shared, and its entry lets some stores in.
+spec fn Machine.is_open_and_shared(self, space: Id<Space>, page: Int) -> Bool {
+  @slot_at(space, page)?.sharing == :shared
+    and (entry_at(@spaces, space, page)?.storable else 0) > 0
+}
+
 // A page has a copy now, which starts as what it showed, and nothing else has changed.
 spec fn has_copied(now: Machine, before: Machine, space: Id<Space>, page: Int) -> Bool {
   same_files(now, before) and same_mappings(now, before) and every other: Id<Space>, at: Int {

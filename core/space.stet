@@ -11,7 +11,8 @@ pub data LinkedRegion { region: Region, link: Int }
 
 // What a page table has for a page that has been touched. A store can go straight to the first
 // `storable` bytes of the frame. That's none of them unless the frame is a dirty page of a file or
-// a private copy that no other space holds. It never includes a shared byte past the file's end.
+// a private copy that no other space holds. It never includes a shared byte past the file's end,
+// and stays as it is when the file grows, until a store needs more.
 // A paused entry let stores in until its page was made read-only, and is owed a free one.
 pub data Entry { frame: Frame, storable: u32 = 0, is_paused: Bool = false }
 
