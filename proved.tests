@@ -26,7 +26,7 @@ test "each law holds of a run that gets to its end" {
     :truncate(file, 7),
   ]
 
-  expect match (mapping.sharing, each(0..10)) {
+  expect match (mapping.sharing, each(0..11)) {
     (:shared, 0) => shared_mapping_agrees_with_read(edit machine, mapping, calls, each(5, 7))
     (:shared, 1) => shared_store_is_read(edit machine, mapping, calls, each(5, 7), '!')
     (:private, 0) => private_store_reaches_no_file(edit machine, mapping, calls, 1, '!', file, 1)
@@ -48,6 +48,17 @@ test "each law holds of a run that gets to its end" {
     (_, 9) => {
       map_and_call(edit machine, mapping, calls)
       switching_changes_no_byte(edit machine, space, 12, 4, each(true, false), space, each(13, 16))
+    }
+    (:shared, 10) => {
+      between: List<Call> = [
+        :truncate(file, 5),
+        :set_writable(space, 12, 4, false),
+        :fork(space),
+        :write(file, 5, [1]),
+        :set_writable(space, 12, 4, true),
+      ]
+
+      dirtied_page_takes_no_fault(edit machine, mapping, calls, 5, between, each(0, 1, 2), "XY")
     }
     else => {
       machine.write(file, 3, "abc")
