@@ -23,6 +23,19 @@ test "filling one hole leaves the entries of the other holes alone" {
   expect machine.counts == Counts { filled: 5, dropped: 1 }
 }
 
+test "filling a hole drops the entries of just the spaces that loaded it" {
+  var (machine, file) = machine_with("")
+  machine.truncate(file, 8)
+  parent = machine.create_space()
+  machine.map(Mapping { space: parent, address: 0, size: 8, file, sharing: :shared })
+  (child, idle) = (machine.fork(parent), machine.fork(parent))
+  for space in [parent, child] { expect seen(edit machine, space, 4, 1) == "." }
+  machine.set_writable(child, 4, 4, false)
+  machine.store(parent, 4, "A")
+  for space in [child, idle] { expect seen(edit machine, space, 4, 1) == "A" }
+  expect machine.counts == Counts { filled: 5, dropped: 2 } and machine.frames_in_use() == 1
+}
+
 test "the rest of the last page is zeros, and the next page faults until the file reaches it" {
   var (machine, file) = machine_with("abcde")
   space = space_with(edit machine, file, each(Sharing.all))
