@@ -144,6 +144,9 @@ pub inline fn Machine.store(edit self, space: SpaceId, address: Int, bytes: [u8]
 
   claim if (old self).is_free_store(space.id, address, bytes.size) { costs_nothing(self, old self) }
 
+  // However many mappings the file has, none is searched for.
+  claim File.views_of never called
+
   // What's stored privately never reaches a file, a disk or another address.
   claim if succeeds and (old self).is_private(space.id, address, end) {
     is_contained(self, old self, space.id, address, end)

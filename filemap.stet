@@ -231,6 +231,9 @@ pub fn Machine.write(edit self, file: FileId, offset: Int, bytes: [u8]) fails Re
 
   claim same_disks(self, old self), same_mappings(self, old self), same_copies(self, old self)
 
+  // However many mappings the file has, none is searched for.
+  claim File.views_of never called
+
   end = range_end(offset, bytes.size)
   if bytes.is_empty() { return }
 

@@ -1,6 +1,6 @@
 // Times calls that a crowd of other spaces mustn't slow down. test/crowds.sh runs this.
 
-import filemap { Counts, Machine, Mapping }
+import filemap { Counts, Machine, Mapping, Sharing }
 
 const page = 4096
 const crowd = 10_000
@@ -28,4 +28,68 @@ fn holes_under_idle_children() {
   verify(Clock.monotonic() - start < 10s, "1 GiB of holes is filled in less than 10 seconds")
 }
 
-fn main() { holes_under_idle_children() }
+// What each of a crowd has done with a file. None of it leaves an entry for the holes that are then
+// filled.
+type Past = nothing | loaded_another_hole | has_a_copy | loaded_and_mapped_again
+
+// Each of these would take half a minute if filling a hole took a step for each of its mappings.
+fn holes_under_crowd(past: Past, sharing: Sharing, is_by_write: Bool) {
+  start = Clock.monotonic()
+  (count, last) = (250_000, 250_000 * 16)
+  var machine = Machine.new(16)
+  file = machine.create_file()
+  machine.truncate(file, last + 1)
+  mapping = Mapping {
+    space: machine.create_space(),
+    address: 0,
+    size: last + 1,
+    file,
+    sharing: :shared,
+  }
+
+  reader = machine.create_space()
+  machine.map(mapping)
+  machine.map(Mapping { ..mapping, space: reader, sharing })
+  for i in 0..crowd {
+    space = machine.create_space()
+    other = Mapping {
+      ..mapping,
+      space,
+      sharing: if past == :has_a_copy { :private } else { sharing },
+    }
+
+    machine.map(other)
+    match past {
+      :nothing => {}
+      :loaded_another_hole => _ = machine.load(space, last, 1)
+      :has_a_copy => machine.store(space, i * 16, "P")
+      :loaded_and_mapped_again => {
+        _ = machine.load(space, i * 16, 1)
+        machine.unmap(space, 0, other.size)
+        machine.map(other)
+      }
+    }
+  }
+
+  dropped = machine.counts.dropped
+  for at in 0..last by 16 {
+    for space in [mapping.space, reader] {
+      verify(machine.load(space, at, 1) == [0], "it's a hole")
+    }
+
+    if is_by_write { machine.write(file, at, "x") } else { machine.store(mapping.space, at, "x") }
+    verify(machine.load(reader, at, 1) == ['x'], "the reader sees the hole filled")
+  }
+
+  verify(machine.counts.dropped == dropped + 2 * count, "each hole drops two entries")
+  verify(Clock.monotonic() - start < 10s, "spaces that haven't loaded a hole don't slow filling it")
+}
+
+fn main() {
+  holes_under_idle_children()
+  for past in Past.all {
+    for sharing in Sharing.all {
+      for is_by_write in [false, true] { holes_under_crowd(past, sharing, is_by_write) }
+    }
+  }
+}
