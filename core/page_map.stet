@@ -5,13 +5,13 @@
 
 import sorted { SortedMap }
 
-const leaf_bits = 6
-const leaf_size = 1 << leaf_bits
+pub const leaf_bits = 6
+pub const leaf_size = 1 << leaf_bits
 
 // The number of a page, in a file or in an address space.
 pub type Page = Int where it >= 0
 
-type Slot = Int where 0 <= it < leaf_size
+pub type Slot = Int where 0 <= it < leaf_size
 
 // Bit i of `present` says whether values[i] is in use.
 type Leaf<T: Plain> { present: u64, values: [T; leaf_size] }
@@ -254,9 +254,9 @@ inline fn position_of<T: Plain>(leaves: Map<Int, Leaf<T>>, hints: [Size], key: I
   if guess < leaves.size and leaves.key_at(guess) == key { guess } else { leaves.position(key) }
 }
 
-fn has_slot(present: u64, slot: Slot) -> Bool { ((present >> slot) & 1) == 1 }
+pub fn has_slot(present: u64, slot: Slot) -> Bool { ((present >> slot) & 1) == 1 }
 
-fn with_slot(present: u64, slot: Slot) -> u64 {
+pub fn with_slot(present: u64, slot: Slot) -> u64 {
   claim every other in 0..leaf_size {
     has_slot(result, other) == (other == slot or has_slot(present, other))
   }
@@ -264,7 +264,7 @@ fn with_slot(present: u64, slot: Slot) -> u64 {
   present | (u64(1) << slot)
 }
 
-fn without_slots(present: u64, first: Int, end: Int) -> u64 {
+pub fn without_slots(present: u64, first: Int, end: Int) -> u64 {
   claim every slot in 0..leaf_size {
     has_slot(result, slot) == (has_slot(present, slot) and not first <= slot < end)
   }
