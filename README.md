@@ -141,6 +141,9 @@ written pages' entries read-only, so that the next store dirties them again, and
 to drop the entries of the lost pages. Each run that's flushed takes a step for every mapping of its
 pages, even one that has no entry there, so 50,000 runs under 1,000 mappings take about a second.
 
+An index lists the entries that show each hole, so a write or a store that fills one searches no
+mappings. It takes a step for each mapping that has an entry for a hole in the same group of 64 pages.
+
 Each private copy has a count of the spaces that hold it. A fork takes a step for each of the parent's
 mappings and each entry in its page table, and `copies_held` takes one for each entry.
 

@@ -52,6 +52,28 @@ spec fn copies_have_entries(memory: Frames, spaces: IdMap<Space>) -> Bool {
   }
 }
 
+// Filling a hole will find every entry that shows it.
+spec fn holes_are_listed(holes: LoadedHoles, spaces: IdMap<Space>) -> Bool {
+  every space: Id<Space>, page: Int {
+    if entry_at(spaces, space, page)?.frame == zero_frame
+        and linked_at(spaces, space, page) is some(linked) {
+      holes.has(linked.region.file, loader_in(space, linked.region), linked.region.shown_page(page))
+    }
+  }
+}
+
+// It will find nothing else, and nothing is kept for an entry that's gone.
+spec fn listed_holes_have_entries(holes: LoadedHoles, spaces: IdMap<Space>) -> Bool {
+  every file: Id<File>, loader: Loader, page: Int {
+    if holes.has(file, loader, page) {
+      entry_at(spaces, loader.space, page + loader.shift)?.frame == zero_frame
+        and linked_at(spaces, loader.space, page + loader.shift) is some(linked)
+        and linked.region.file == file
+        and loader_in(loader.space, linked.region) == loader
+    }
+  }
+}
+
 // An entry's page is in its file. It has a private copy of that page, or else the file's frame. It
 // only lets a store into a copy that nothing else holds, or into the file's frame if that's shared
 // and dirty already, and then never past the file's end.

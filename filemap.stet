@@ -9,6 +9,7 @@ part access, agreement, entries, forking, mappings, meaning, storing, switching
 import idmap { Id, IdMap }
 import ./core/file { File, Offset, PageRange, View, all_pages }
 import ./core/frames { Frame, Frames, Holder, same_frames, same_holds, zero_frame }
+import ./core/holes { LoadedHoles, Loader }
 import ./core/page_map { Page, PageMap }
 import ./core/paging { page_at, page_start, place_in_page, same_size_same_pages, touches }
 import ./core/region { Region }
@@ -55,6 +56,7 @@ pub type Machine {
   memory: Frames,
   files: IdMap<File> = IdMap.new(),
   spaces: IdMap<Space> = IdMap.new(),
+  holes: LoadedHoles = LoadedHoles.new(),
   pub readonly counts: Counts = Counts {},
 }
   claim files_are_sound(@memory, @files)
@@ -62,6 +64,8 @@ pub type Machine {
   claim regions_fit(@memory.page_size, @spaces)
   claim entries_are_right(@memory, @files, @spaces)
   claim copies_have_entries(@memory, @spaces)
+  claim holes_are_listed(@holes, @spaces)
+  claim listed_holes_have_entries(@holes, @spaces)
   // Nothing goes unless it's removed.
   claim every method except [remove_file] {
     every file: Id<File> {
