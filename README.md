@@ -54,9 +54,8 @@ a simulated program chooses the size.
 
 NOTES.md has the finer rules, such as what happens in a file's last page. There's no anonymous
 memory or eviction. All of a file's data stays in memory, and freed pages are reused but
-not given back to the host until the Machine is dropped. A file also remembers each hole that was
-loaded, until that's cut off or the file goes. That takes up to about 400 bytes for a page, which
-`frames_in_use` doesn't count.
+not given back to the host until the Machine is dropped. A Machine also remembers each hole that a
+mapping has loaded. That takes up to about 400 bytes for a page, which `frames_in_use` doesn't count.
 
 ## Forking
 `fork` returns a new space that has its parent's mappings and sees the same bytes. It copies no page.

@@ -96,7 +96,7 @@ spec fn is_right(
       and (entry.storable == 0
         or (entry.storable == memory.page_size and not memory.is_joint(space, page)))
   } else {
-    file.cached(file_page) == entry.frame
+    (file.cached(file_page) else zero_frame) == entry.frame
       and (entry.storable == 0
         or (holder.sharing == :shared
           and file.is_dirty(file_page)

@@ -24,8 +24,7 @@ pub data View { space: Id<Space>, region: Region }
 
 pub type File {
   pub readonly size: Offset = 0,
-  // A hole is absent, or `zero_frame` once it's been mapped.
-  cache: PageMap<Frame> = PageMap.new(),
+  cache: PageMap<Frame> = PageMap.new(),  // A hole is absent.
   // What the disk still holds for each dirty page.
   dirty: PageMap<Frame> = PageMap.new(),
   views: IntervalTree<View> = IntervalTree.new(),  // By the pages of the file that each shows.
@@ -102,19 +101,6 @@ pub fn File.views_of(self, pages: PageRange) -> List<View> {
 
 pub fn File.frame(self, page: Page) -> Frame { @cache.get(page) else zero_frame }
 
-// Like `frame`, but remembers that a page table may refer to a hole.
-pub fn File.frame_to_map(edit self, page: Page) -> Frame {
-  claim result == (old self).frame(page) and @cached(page) == result
-  claim every other: Int { other == page or @cached(other) == (old self).cached(other) }
-
-  if @cache.get(page) is some(frame) { return frame }
-
-  @cache.put(page, zero_frame)
-  zero_frame
-}
-
-pub fn File.is_mapped_hole(self, page: Page) -> Bool { @cache.get(page) == zero_frame }
-
 pub fn File.is_clean(self, page: Page) -> Bool { @dirty.get(page) is none }
 
 pub fn File.disk_frame(self, page: Page) -> Frame { @dirty.get(page) else @frame(page) }
@@ -140,7 +126,7 @@ pub fn File.prepare_write(
     @disk_byte(frames, offset) == (old self).disk_byte(old frames, offset)
   }
 
-  if @cache.get(page) is some(frame) and frame != zero_frame {
+  if @cache.get(page) is some(frame) {
     if @dirty.get(page) is none {
       @dirty.put(page, frames.duplicate(frame, proof_only(:disk(id, page))))
     }
@@ -326,13 +312,12 @@ pub spec fn File.disk_byte(self, frames: Frames, offset: Int) -> u8 {
 pub spec fn File.is_sound(self, id: Id<File>, frames: Frames) -> Bool {
   (every page: Int {
     if @cache.at(page) is some(frame) {
-      0 <= page_start(page, frames.page_size) < @size
-        and (frame == zero_frame or frames.holder(frame) == :cache(id, page))
+      0 <= page_start(page, frames.page_size) < @size and frames.holder(frame) == :cache(id, page)
     }
   })
     and (every page: Int {
       if @dirty.at(page) is some(frame) {
-        (@cache.at(page) else zero_frame) != zero_frame
+        @cache.at(page) is not none
           and (frame == zero_frame or frames.holder(frame) == :disk(id, page))
       }
     })
