@@ -1,6 +1,6 @@
 // Times calls that a crowd of other spaces mustn't slow down. test/crowds.sh runs this.
 
-import filemap { Counts, Machine, Mapping, Sharing }
+import filemap { Counts, HeldCopies, Machine, Mapping, Sharing }
 
 const page = 4096
 const crowd = 10_000
@@ -85,6 +85,30 @@ fn holes_under_crowd(past: Past, sharing: Sharing, is_by_write: Bool) {
   verify(Clock.monotonic() - start < 10s, "spaces that haven't loaded a hole don't slow filling it")
 }
 
+fn shortening_one_huge_copy() {
+  size = 100_000
+  var machine = Machine.new(2 << 20)
+  file = machine.create_file()
+  machine.write(file, 0, "a".repeat(size))
+  parent = machine.create_space()
+  machine.map(Mapping { space: parent, address: 0, size, file, sharing: :private })
+  machine.store(parent, 0, "x")
+  children = List.filled_by(crowd, _ => machine.fork(parent))
+
+  start = Clock.monotonic()
+  for cuts in 1..=1000 {
+    machine.truncate(file, size - 64 * cuts)
+    verify(Clock.monotonic() - start < 10s, "1,000 shortenings take less than 10 seconds")
+  }
+
+  verify(machine.frames_in_use() == 2, "the file and the copy take a page each")
+  verify(machine.copies_held(parent) == HeldCopies { jointly: 1 }, "the copy is still joint")
+  for space in [parent, children[crowd - 1]] {
+    verify(machine.load(space, 0, 1) == ['x'], "the copy keeps its store")
+    verify(machine.load(space, 35_999, 2) == ['a', 0], "the copy is cut at the file's end")
+  }
+}
+
 fn main() {
   holes_under_idle_children()
   for past in Past.all {
@@ -92,4 +116,6 @@ fn main() {
       for is_by_write in [false, true] { holes_under_crowd(past, sharing, is_by_write) }
     }
   }
+
+  shortening_one_huge_copy()
 }
