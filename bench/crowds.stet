@@ -109,6 +109,47 @@ fn shortening_one_huge_copy() {
   }
 }
 
+// The calls that can visit each holder of a copy, or that each holder can make without a copy of
+// its own.
+type Call = shorten | cut_off | extend | write_and_flush | fork | load | switch | unmap | exit
+
+// Each of these would take 20 seconds if it went over a page's bytes for each holder. There
+// are two copies, whose holders take turns, so it's no use to remember only the last one.
+fn huge_copies_under_crowd(call: Call) {
+  var machine = Machine.new(64 << 20)
+  file = machine.create_file()
+  machine.write(file, 0, "abcd")
+  parents = [machine.create_space(), machine.create_space()]
+  for space in parents {
+    machine.map(Mapping { space, address: 0, size: 4, file, sharing: :private })
+    machine.store(space, 0, "x")
+  }
+
+  holders = List.filled_by(crowd, i => machine.fork(parents[i % 2]))
+  start = Clock.monotonic()
+  match call {
+    :shorten => {
+      machine.truncate(file, 2)
+      for space in holders {
+        verify(machine.load(space, 0, 3) == ['x', 'b', 0], "each copy is cut")
+      }
+    }
+    :cut_off => machine.truncate(file, 0)
+    :extend => machine.truncate(file, 5)
+    :write_and_flush => {
+      machine.write(file, 0, "A")
+      machine.flush(file)
+    }
+    :fork => for space in holders { _ = machine.fork(space) }
+    :load => for space in holders { _ = machine.load(space, 0, 1) }
+    :switch => for space in holders { machine.set_writable(space, 0, 4, false) }
+    :unmap => for space in holders { machine.unmap(space, 0, 4) }
+    :exit => for space in holders { machine.remove_space(space) }
+  }
+
+  verify(Clock.monotonic() - start < 2s, "no holder adds a step that grows with the page size")
+}
+
 fn main() {
   holes_under_idle_children()
   for past in Past.all {
@@ -117,5 +158,6 @@ fn main() {
     }
   }
 
+  for call in Call.all { huge_copies_under_crowd(call) }
   shortening_one_huge_copy()
 }
