@@ -144,7 +144,8 @@ An index lists the entries that show each hole, so a write or a store that fills
 mappings. It takes a step for each mapping that has an entry for a hole in the same group of 64 pages.
 
 Each private copy has a count of the spaces that hold it. A fork takes a step for each of the parent's
-mappings and each entry in its page table, and `copies_held` takes one for each entry.
+mappings and each entry in its page table, and `copies_held` takes one for each entry. A truncate
+erases the end of a copy once, however many spaces hold it.
 
 `set_writable` takes a step for each mapping in its range, and for each entry that it makes read-only.
 Such an entry remembers whether it let stores in, and the next store restores it with no page fault.
