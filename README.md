@@ -52,6 +52,10 @@ first. Keep each Machine's ids apart: one from another Machine isn't noticed, an
 file or space. `read` and `load` allocate all that they return, so use `read_into` and `load_into` if
 a simulated program chooses the size.
 
+The package knows nothing of open files, so a simulator should only remove a file once it's both
+unlinked and closed. That matters when you replace a mapping, as MAP_FIXED does, by unmapping it first.
+If it was a removed file's only mapping, the file goes, with its bytes, and mapping it again panics.
+
 NOTES.md has the finer rules, such as what happens in a file's last page. There's no anonymous
 memory or eviction. All of a file's data stays in memory, and freed pages are reused but
 not given back to the host until the Machine is dropped. A Machine also remembers each hole that a

@@ -112,7 +112,8 @@ pub fn Machine.create_file(edit self) -> FileId {
 
 pub fn Machine.has_file(self, file: FileId) -> Bool { @files.has(file.id) }
 
-// Deletes a file, as unlink does: while it's mapped anywhere, the file and its id go on working.
+// Deletes a file. While it's mapped anywhere, the file and its id go on working. Being open doesn't
+// keep it, as that would after unlink, so only remove a file once it's both unlinked and closed.
 pub fn Machine.remove_file(edit self, file: FileId) {
   claim every other: Id<File> {
     same_file(self, old self, other) or (other == file.id and not @has_file(file))

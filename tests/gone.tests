@@ -1,9 +1,9 @@
 // A simulator that keeps a stale id has to be told, however little its call asks for.
 
-import filemap { FileId, Machine, Mapping, SpaceId }
+import filemap { FileId, Machine, Mapping, Sharing, SpaceId }
 import sim
 import tasks
-import ./helpers { machine_with, space_with }
+import ./helpers { machine_with, seen, space_with }
 
 type FileCall =
   | remove_file
@@ -74,6 +74,20 @@ test "every call panics if its file is gone" {
   (call, size) = (each(FileCall.all), each(0, 1, 9))
   sim.allow_panics(1)
   expect tasks.isolated(() => call_on_file(machine, call, file, size)) fails tasks.StopReport { .. }
+}
+
+test "replacing a file's only mapping keeps its bytes, but panics if the file was removed" {
+  var (machine, file) = machine_with("aaaa")
+  space = space_with(edit machine, file, each(Sharing.all))
+  machine.unmap(space, 100, 16)
+  machine.map(Mapping { space, address: 100, size: 16, file, sharing: each(Sharing.all) })
+  expect seen(edit machine, space, 100, 4) == "aaaa"
+
+  machine.remove_file(file)
+  machine.unmap(space, 100, 16)
+  expect not machine.has_file(file) and machine.frames_in_use() == 0
+  sim.allow_panics(1)
+  expect tasks.isolated(() => call_on_file(machine, :map, file, 16)) fails tasks.StopReport { .. }
 }
 
 test "every call panics if its space is gone" {
