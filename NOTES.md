@@ -1,16 +1,7 @@
 # Notes
 
 ## Open questions about the spec
-- **Is the next store still meant to be free if a fork, a flush or a truncate came while its page was
-  read-only?** The ticket for `set_writable` makes no exception, but rules 4, 5 and 7 need three, and I kept
-  the rules. The store costs what it would have if the page had stayed writable when:
-  - a fork has left the page's copy held jointly, since the other holder would see the store (7);
-  - a flush has left the shared page clean, since the store has to dirty it again, and the disk needs a
-    page for its own bytes (5);
-  - the page was cut off the file, since what the store would go into has been erased (4).
-
-  The first two are judged at the store, so it's free if the other holders have let go by then, or the
-  page is dirty again.
+None.
 
 ## Rules that must always hold
 1. A shared mapping and an ordinary read always see the same bytes.
@@ -65,6 +56,8 @@
   piece does, and the others count as made then.
 - Switching adds no page fault to a load or a store, and changes no count. It doesn't spare the first
   store to a page its fault, or the first since a flush or a fork that came while the page was writable.
+- A fork or a flush that came while a page was read-only is judged at its next store. That's still free
+  if the copy's other holders have let go by then, or the shared page is dirty again.
 - A flush doesn't count a read-only page's entry as `protected`.
 - Writing a byte dirties its whole page, even if the byte is unchanged. Truncating dirties nothing.
 - A run covers whole pages, except that it stops at the file's end.
