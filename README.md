@@ -197,6 +197,10 @@ that were made read-only or writable, and for a removed file that's still mapped
 - **Switching back is free.** Store to a page, make it read-only and then writable, and the same store
   takes no page fault, no copy and no page of memory. That's proved of a store within one page, with no
   other calls in between.
+- **A dirtied page takes no more page faults.** Once a space has dirtied a page through a shared mapping,
+  its later stores there count nothing until the page is flushed, cut off or unmapped. It doesn't matter
+  where the file's end has moved, whether a store runs past it, or whether the page was switched there
+  and back. That's proved of stores that are each within one page.
 - **A private copy is only duplicated when a store needs it,** which is when a space stores to that page
   and holds it jointly. Shortening a file doesn't split one. It stays in memory for just as long as some
   space holds it, and `copies_held` gives the exact numbers that a space holds alone and jointly.
@@ -204,6 +208,7 @@ that were made read-only or writable, and for a removed file that's still mapped
   just the shared entries of their dirty pages read-only, and a truncate drops or trims just the entries
   that show what's lost. They only search for the mappings of the pages that they write or cut. That
   `sync` leaves other entries alone is only tested.
+- **A write or a store never searches a file's mappings,** even to fill a hole.
 - **Every mapping is found.** `mappings_of` lists each mapping that shows some of a range, and
   `mappings_in` each of a space's. They list them whole, and list no other. A search of the interval
   tree looks at no more than 1 + 2 × depth × (found + 1) mappings, where depth is the tree's.
@@ -214,7 +219,7 @@ that were made read-only or writable, and for a removed file that's still mapped
   `Refusal` gives a true reason, and the call changes nothing.
 - **No call loops forever.**
 
-proved.stet has short laws for the first eight, which compare real calls. The exact claims are on each
+proved.stet has short laws for the first nine, which compare real calls. The exact claims are on each
 call, in the terms of meaning.stet, storing.stet and switching.stet, and agreement.stet says what every
 Machine keeps true between calls. The proofs rely on the claims of Stet's own maps and lists. The first
 `stet prove` of a program that imports the package repeats some of them, which takes about a minute.
@@ -225,10 +230,10 @@ a negative size for `load`, the limit of 2^32 frames, and the indexes and sums t
 prove are checked at run time, and panic.
 
 ## What's only tested
-- `counts`, apart from what's said above of forks and switches. That includes how many page faults a load
-  or a store takes, and how many entries a store or a write drops.
-- What a store costs after a switch back, if it crosses pages or if other calls came in between, such as
-  loads, forks or flushes.
+- `counts`, apart from what's said above of forks, switches and dirtied pages. That includes how many page
+  faults a load or a first store takes, that a shared store wholly past the file's end takes none, and how
+  many entries a store or a write drops.
+- What a store costs if it crosses pages, or in the three exceptions to a free switch back.
 - `frames_in_use` after calls other than a fork, a switch or a free store, that none of a file's frames
   is lost, and that a removed file goes when its last mapping does.
 - The order of `mappings_in` and `mappings_of`, including where a child's mappings and split ones come,
@@ -238,9 +243,11 @@ prove are checked at run time, and panic.
 - The order of the files in the runs that `sync` returns.
 - That the interval tree stays balanced, and that neither a fork nor a switch is slowed by untouched
   ranges, nor a fork by other spaces. The times above are only measured.
+- That idle spaces don't slow the filling of holes, and that a copy's extra holders add no step that grows
+  with the page size.
 
 tests/model.tests takes random steps in the package and in a plain byte-by-byte version, and compares
 every file, disk, mapping and count after each one. tests/scale.tests has large pages and pages that
 many mappings show, tests/extremes.tests looks for panics at the edges of an Int, tests/gone.tests gives
 every call a stale id, test/large.stet tries large sizes and times switches in built code, and
-test/forks.sh times forks in an optimized build.
+test/forks.sh and test/crowds.sh time forks, and calls under 10,000 spaces, in an optimized build.
