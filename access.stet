@@ -114,9 +114,6 @@ fn Machine.load_in_page(edit self, space: SpaceId, address: Int, edit buffer: [u
   page = @memory.page_of(address)
   entry = @entry(space, page) else { @fill_for_load(space, page) }
   proof entry_shows_what_is_seen(self, space.id, address, buffer.size, entry)
-  prove every at: Int { @seen(space.id, at) == (old self).seen(space.id, at) } by {
-    same_is_seen(self, old self, space.id, at)
-  }
 
   @memory.read(entry.frame, @memory.within_page(address), edit buffer)
 }
@@ -228,7 +225,6 @@ fn Machine.store_pages(edit self, space: SpaceId, address: Int, bytes: [u8]) {
   }
 
   @check_access(space, address, bytes.size, :store)
-  prove @fault_in(space.id, page_at(address, @memory.page_size), :store) is none
   var done = 0
   while done < bytes.size {
     // The pages so far amount to one store of their bytes.

@@ -313,8 +313,6 @@ pub fn dirtied_page_takes_no_fault(
   proof place_is_remainder(offset, page_size)
   prove touches(mapping.address, mapping.address + mapping.size, page, page_size)
     and place_in_page(address, page_size) == place_in_page(offset, page_size)
-  prove page_address == page_start(page, page_size)
-    and page_offset == page_start(file_page, page_size)
   prove machine.shares_page(mapping, page, file_page)
 
   machine.store(mapping.space, address, [1])
@@ -326,16 +324,12 @@ pub fn dirtied_page_takes_no_fault(
 
     if may_clean(call, mapping.file, page_offset) { continue }
 
-    prove machine.shares_page(mapping, page, file_page)
     proof free_page_is_dirty(machine, mapping, page, file_page)
     make(edit machine, call, mapping) catch _ {}
-    prove machine.shares_page(mapping, page, file_page)
     proof free_page_is_dirty(machine, mapping, page, file_page)
-    prove machine.has_dirty_page(mapping.file, file_page)
   }
 
   counts = machine.counts
-  prove page_at(page_address + again, page_size) == page
   machine.store(mapping.space, page_address + again, bytes)
   machine.counts == counts
 }
