@@ -196,7 +196,7 @@ that were made read-only or writable, and for a removed file that's still mapped
   page of memory.
 - **Switching back is free.** Store to a page, make it read-only and then writable, and the same store
   takes no page fault, no copy and no page of memory. That's proved of a store within one page, with no
-  other calls in between.
+  other calls in between, unless it's shared and wholly past the file's end.
 - **A dirtied page takes no more page faults.** Once a space has dirtied a page through a shared mapping,
   its later stores there count nothing until the page is flushed, cut off or unmapped. It doesn't matter
   where the file's end has moved, whether a store runs past it, or whether the page was switched there
@@ -233,7 +233,8 @@ prove are checked at run time, and panic.
 - `counts`, apart from what's said above of forks, switches and dirtied pages. That includes how many page
   faults a load or a first store takes, that a shared store wholly past the file's end takes none, and how
   many entries a store or a write drops.
-- What a store costs if it crosses pages, or in the three exceptions to a free switch back.
+- What a store costs if it crosses pages, and what one costs after a switch back if a fork, a flush or a
+  truncate came in between, unless its page is shared and stayed dirty.
 - `frames_in_use` after calls other than a fork, a switch or a free store, that none of a file's frames
   is lost, and that a removed file goes when its last mapping does.
 - The order of `mappings_in` and `mappings_of`, including where a child's mappings and split ones come,
