@@ -321,13 +321,7 @@ pub fn Machine.truncate(edit self, file: FileId, size: Int) fails Refusal {
   if size >= @file_size(file) { return @grow(file.id, size) }
 
   @cut_entries(file.id, size)
-  prove same_slots(self, old self)
-  prove every space: Id<Space>, page: Int {
-    entry_at(@spaces, space, page) == @entry_once_cut(space, page, file.id, size)
-  } by {
-    one_cut_is_enough(self, old self, space, page, file.id, size)
-  }
-
+  proof one_cut_is_enough(self, old self, file.id, size)
   @shrink(file.id, size)
 }
 
