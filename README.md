@@ -143,7 +143,7 @@ one lookup and a copy. Each file has an interval tree of its mappings. A flush u
 written pages' entries read-only, so that the next store dirties them again, and a truncate uses it
 to drop the entries of the lost pages. A flush or a truncate may take a step for every mapping of its
 pages, even one that has no entry there. A flush does so for each run, so 50,000 runs under 1,000
-mappings take about a second. A truncate under 10,000 mappings takes up to about half a millisecond.
+mappings take about a second. A truncate under 10,000 mappings takes about 0.2 ms.
 
 An index lists the entries that show each hole, so a write or a store that fills one searches no
 mappings. It takes a step for each mapping that has an entry for a hole in the same group of 64 pages.
