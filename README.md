@@ -60,6 +60,7 @@ NOTES.md has the finer rules, such as what happens in a file's last page. There'
 memory or eviction. All of a file's data stays in memory, and freed pages are reused but
 not given back to the host until the Machine is dropped. A Machine also remembers each hole that a
 mapping has loaded. That takes up to about 400 bytes for a page, which `frames_in_use` doesn't count.
+A Machine holds at most 2^32 pages of memory, and panics beyond that.
 
 ## Forking
 `fork` returns a new space that has its parent's mappings and sees the same bytes. It copies no page.
