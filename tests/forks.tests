@@ -1,17 +1,9 @@
 import filemap { Counts, Fault, FileId, HeldCopies, Machine, Mapping, Sharing, SpaceId }
-import ./helpers { contents, machine_with, on_disk, seen, spans }
-
-// A clean file that holds `text`, and a space that maps all of it at address 0.
-fn parent_with(text: Str, sharing: Sharing) -> (Machine, FileId, SpaceId) {
-  var (machine, file) = machine_with(text)
-  space = machine.create_space()
-  machine.map(Mapping { space, address: 0, size: text.size, file, sharing })
-  (machine, file, space)
-}
+import ./helpers { contents, machine_with, mapped, on_disk, seen, spans }
 
 // A parent, its child and its grandchild, which hold copies of both of a file's pages.
 fn three_generations() -> (Machine, FileId, [SpaceId; 3]) {
-  var (machine, file, parent) = parent_with("abcdefgh", :private)
+  var (machine, file, parent) = mapped("abcdefgh", :private)
   machine.store(parent, 0, "ABCDEFGH")
   child = machine.fork(parent)
   grandchild = machine.fork(child)
@@ -20,7 +12,7 @@ fn three_generations() -> (Machine, FileId, [SpaceId; 3]) {
 }
 
 test "a private copy is only duplicated by a store while it's held jointly" {
-  var (machine, file, parent) = parent_with("abcdefgh", :private)
+  var (machine, file, parent) = mapped("abcdefgh", :private)
   machine.store(parent, 0, "X")
   expect machine.frames_in_use() == 3
   child = machine.fork(parent)
@@ -42,7 +34,7 @@ test "a private copy is only duplicated by a store while it's held jointly" {
 }
 
 test "after a fork, the first store to a copy is one page fault in each space" {
-  var (machine, _, parent) = parent_with("abcdefgh", :private)
+  var (machine, _, parent) = mapped("abcdefgh", :private)
   machine.store(parent, 0, "X")
   child = machine.fork(parent)
   (first, second) = each((parent, child), (child, parent))
@@ -58,7 +50,7 @@ test "after a fork, the first store to a copy is one page fault in each space" {
 }
 
 test "shared mappings stay shared, and a fork flushes nothing" {
-  var (machine, file, parent) = parent_with("abcdefgh", :shared)
+  var (machine, file, parent) = mapped("abcdefgh", :shared)
   machine.store(parent, 0, "1")
   child = machine.fork(parent)
   expect on_disk(machine, file) == "abcdefgh"
@@ -119,7 +111,7 @@ test "a store across joint copies duplicates each of them, unless it faults" {
 }
 
 test "a file's own pages aren't among the copies that a space holds" {
-  var (machine, file, parent) = parent_with("abcdefgh", :shared)
+  var (machine, file, parent) = mapped("abcdefgh", :shared)
   machine.truncate(file, 12)
   machine.map(Mapping { space: parent, address: 8, size: 12, file, sharing: :private })
   machine.store(parent, 0, "X")
@@ -163,7 +155,7 @@ test "a child's mappings count as made at the fork, in order of address" {
 }
 
 test "a child has what its parent stored past the file's end" {
-  var (machine, file, parent) = parent_with("ab", :private)
+  var (machine, file, parent) = mapped("ab", :private)
   machine.store(parent, 3, "X")
   child = machine.fork(parent)
   machine.truncate(file, 4)

@@ -9,6 +9,28 @@ pub fn machine_with(contents: Str) -> (Machine, FileId) {
   (machine, file)
 }
 
+// Like `machine_with`, with a space that maps the file at address 0. The mapping is as long as the
+// file, unless it's given a size.
+pub fn mapped(
+  contents: Str,
+  sharing: Sharing,
+  size: Int? = none,
+  is_writable: Bool = true,
+) -> (Machine, FileId, SpaceId) {
+  var (machine, file) = machine_with(contents)
+  space = machine.create_space()
+  machine.map(Mapping {
+    space,
+    address: 0,
+    size: size else contents.size,
+    file,
+    sharing,
+    is_writable,
+  })
+
+  (machine, file, space)
+}
+
 // Makes an address space that has the file's first four pages at address 100.
 pub fn space_with(edit machine: Machine, file: FileId, sharing: Sharing) -> SpaceId {
   space = machine.create_space()

@@ -2,7 +2,7 @@ import filemap { Mapping }
 import ./helpers { machine_with, space_with }
 
 // Each mapping's address, size and offset.
-fn layout(mappings: [Mapping]) -> List<(Int, Int, Int)> {
+fn extents(mappings: [Mapping]) -> List<(Int, Int, Int)> {
   mappings.map(each => (each.address, each.size, each.offset))
 }
 
@@ -36,7 +36,7 @@ test "a bad mapping is refused" {
   expect machine.map(Mapping { ..good, size: -4 }) fails :out_of_range
   expect machine.map(Mapping { ..good, offset: Int.max_value() - 3, size: 1 }) fails :out_of_range
   expect machine.unmap(space, 101, 4) fails :misaligned
-  expect layout(machine.mappings_in(space)) == [(100, 16, 0)]
+  expect extents(machine.mappings_in(space)) == [(100, 16, 0)]
 
   machine.map(good)
   machine.map(Mapping { ..good, address: 116 })
@@ -46,12 +46,12 @@ test "unmapping splits and trims mappings, and each part keeps its place in the 
   var (machine, file) = machine_with("abc")
   space = space_with(edit machine, file, :shared)
   machine.unmap(space, 104, 0)
-  expect layout(machine.mappings_in(space)) == [(100, 16, 0)]
+  expect extents(machine.mappings_in(space)) == [(100, 16, 0)]
   machine.unmap(space, 104, 1)
-  expect layout(machine.mappings_in(space)) == [(100, 4, 0), (108, 8, 8)]
+  expect extents(machine.mappings_in(space)) == [(100, 4, 0), (108, 8, 8)]
   expect machine.mappings_of(file, 4, 4).is_empty()
   machine.unmap(space, 0, 112)
-  expect layout(machine.mappings_in(space)) == [(112, 4, 12)]
+  expect extents(machine.mappings_in(space)) == [(112, 4, 12)]
   expect machine.mappings_of(file, 0, 99) == machine.mappings_in(space)
 }
 
@@ -62,5 +62,5 @@ test "every mapping of a file's page is found, in any space" {
   _ = space_with(edit machine, machine.create_file(), :shared)
   machine.map(Mapping { space: first, address: 0, size: 8, file, offset: 12, sharing: :shared })
   expect machine.mappings_of(file, 15, 1).map(each => each.space) == [first, second, first]
-  expect layout(machine.mappings_of(file, 16, 1)) == [(0, 8, 12)]
+  expect extents(machine.mappings_of(file, 16, 1)) == [(0, 8, 12)]
 }

@@ -1,15 +1,7 @@
 // What a shared store costs around a file's end.
 
-import filemap { FileId, Machine, Mapping, SpaceId }
-import ./helpers { contents, machine_with, on_disk, seen, spans }
-
-// A clean file, and a space that maps 12 bytes of it at address 0, shared.
-fn mapped(text: Str) -> (Machine, FileId, SpaceId) {
-  var (machine, file) = machine_with(text)
-  space = machine.create_space()
-  machine.map(Mapping { space, address: 0, size: 12, file, sharing: :shared })
-  (machine, file, space)
-}
+import filemap { Machine, Mapping, SpaceId }
+import ./helpers { contents, mapped, on_disk, seen, spans }
 
 fn switch_and_back(edit machine: Machine, space: SpaceId, address: Int) {
   machine.set_writable(space, address, 4, false)
@@ -34,7 +26,7 @@ test "a log that grows a record at a time takes one page fault for each page" {
 }
 
 test "a dirty page takes no page fault as its file grows, even if it's switched" {
-  var (machine, file, space) = mapped("a")
+  var (machine, file, space) = mapped("a", :shared, size: 12)
   machine.store(space, 0, "A")
   machine.truncate(file, 2)
   switch_and_back(edit machine, space, 0)
@@ -46,7 +38,7 @@ test "a dirty page takes no page fault as its file grows, even if it's switched"
 }
 
 test "a store that runs past the file's end only faults if it has to dirty the page" {
-  var (machine, file, space) = mapped("abcdefghij")
+  var (machine, file, space) = mapped("abcdefghij", :shared, size: 12)
   machine.store(space, 8, "A")
   switch_and_back(edit machine, space, 8)
   for _ in 0..1001 { machine.store(space, 8, "WXYZ") }
@@ -60,7 +52,7 @@ test "a store that runs past the file's end only faults if it has to dirty the p
 }
 
 test "a dirty page that's shortened and regained takes no page fault, unless it was cut off" {
-  var (machine, file, space) = mapped("abcd")
+  var (machine, file, space) = mapped("abcd", :shared, size: 12)
   machine.store(space, 0, "ABCD")
   machine.truncate(file, 1)
   machine.store(space, 0, "WXYZ")
@@ -78,7 +70,7 @@ test "a dirty page that's shortened and regained takes no page fault, unless it 
 }
 
 test "a clean page still has to be dirtied, and a store that's wholly past the end doesn't" {
-  var (machine, file, space) = mapped("ab")
+  var (machine, file, space) = mapped("ab", :shared, size: 12)
   machine.store(space, 2, "YZ")
   expect machine.counts.filled == 0 and machine.flush(file).is_empty()
   machine.store(space, 0, "A")

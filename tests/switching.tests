@@ -1,25 +1,15 @@
 import filemap { Counts, Fault, FileId, HeldCopies, Machine, Mapping, Sharing, SpaceId }
-import ./helpers { contents, machine_with, on_disk, seen, spans }
+import ./helpers { contents, mapped, on_disk, seen, spans }
 
-// A clean file of three pages, and a space that maps `size` bytes of it at address 0.
-fn mapped(
-  sharing: Sharing,
-  is_writable: Bool = true,
-  size: Int = 12,
-) -> (Machine, FileId, SpaceId) {
-  var (machine, file) = machine_with("abcdefghijkl")
-  space = machine.create_space()
-  machine.map(Mapping { space, address: 0, size, file, sharing, is_writable })
-  (machine, file, space)
-}
+const three_pages = "abcdefghijkl"
 
 // Each mapping's address and size, and whether it's writable.
-fn layout(machine: Machine, space: SpaceId) -> List<(Int, Int, Bool)> {
+fn permissions(machine: Machine, space: SpaceId) -> List<(Int, Int, Bool)> {
   machine.mappings_in(space).map(mapping => (mapping.address, mapping.size, mapping.is_writable))
 }
 
 test "a loader patches a page, and makes it read-only" {
-  var (machine, file, space) = mapped(:private)
+  var (machine, file, space) = mapped(three_pages, :private)
   machine.store(space, 4, "XY")
   machine.set_writable(space, 4, 4, false)
   expect machine.mappings_in(space) == [0, 4, 8].map(at => {
@@ -42,17 +32,17 @@ test "a loader patches a page, and makes it read-only" {
 }
 
 test "a mapping that was first read-only can be made writable" {
-  var (machine, file, space) = mapped(:shared, is_writable: false)
+  var (machine, file, space) = mapped(three_pages, :shared, is_writable: false)
   expect seen(edit machine, space, 0, 4) == "abcd"
   machine.set_writable(space, 0, 1, true)
-  expect layout(machine, space) == [(0, 4, true), (4, 8, false)]
+  expect permissions(machine, space) == [(0, 4, true), (4, 8, false)]
   machine.store(space, 3, "Z")
   expect contents(machine, file) == "abcZefghijkl"
   expect machine.store(space, 4, "Z") fails Fault { address: 4, kind: :read_only }
 }
 
 test "sealing a shared file flushes nothing, and the mapping still follows the file" {
-  var (machine, file, space) = mapped(:shared)
+  var (machine, file, space) = mapped(three_pages, :shared)
   machine.store(space, 0, "1")
   machine.set_writable(space, 0, 12, false)
   expect machine.store(space, 0, "2") fails Fault { address: 0, kind: :read_only }
@@ -63,7 +53,7 @@ test "sealing a shared file flushes nothing, and the mapping still follows the f
 }
 
 test "only that space changes, and a later child gets the mappings as they are" {
-  var (machine, _, parent) = mapped(:private)
+  var (machine, _, parent) = mapped(three_pages, :private)
   earlier = machine.fork(parent)
   machine.set_writable(parent, 0, 12, false)
   later = machine.fork(parent)
@@ -74,17 +64,17 @@ test "only that space changes, and a later child gets the mappings as they are" 
 }
 
 test "gaps are skipped, and pages beyond the file's end are switched too" {
-  var (machine, _, space) = mapped(:private, is_writable: false, size: 16)
+  var (machine, _, space) = mapped(three_pages, :private, size: 16, is_writable: false)
   machine.unmap(space, 4, 4)
   machine.set_writable(space, 0, 100, true)
-  expect layout(machine, space) == [(0, 4, true), (8, 8, true)]
+  expect permissions(machine, space) == [(0, 4, true), (8, 8, true)]
   expect machine.store(space, 4, "1") fails Fault { address: 4, kind: :unmapped }
   machine.store(space, 8, "1")
   expect machine.store(space, 12, "1") fails Fault { address: 12, kind: :beyond_end }
 }
 
 test "a bad range, an empty one and one that's already as asked change nothing" {
-  var (machine, _, space) = mapped(each(Sharing.all))
+  var (machine, _, space) = mapped(three_pages, each(Sharing.all))
   expect machine.set_writable(space, 2, 4, false) fails :misaligned
   for (address, size) in [(-4, 8), (0, -1), (0, Int.max_value())] {
     expect machine.set_writable(space, address, size, false) fails :out_of_range
@@ -92,18 +82,18 @@ test "a bad range, an empty one and one that's already as asked change nothing" 
 
   machine.set_writable(space, 4, 0, false)
   machine.set_writable(space, 4, 4, true)
-  expect layout(machine, space) == [(0, 12, true)]
+  expect permissions(machine, space) == [(0, 12, true)]
 }
 
 test "a switched mapping keeps its place among those that start at the same offset" {
-  var (machine, file, parent) = mapped(:shared)
+  var (machine, file, parent) = mapped(three_pages, :shared)
   child = machine.fork(parent)
   machine.set_writable(parent, each(0, 4), each(4, 12), false)
   expect machine.mappings_of(file, 0, 1).map(mapping => mapping.space) == [parent, child]
 }
 
 test "a removed file lasts while its only mapping is split and switched" {
-  var (machine, file, space) = mapped(:shared)
+  var (machine, file, space) = mapped(three_pages, :shared)
   machine.remove_file(file)
   machine.set_writable(space, each(0, 4), each(4, 12), false)
   expect seen(edit machine, space, 0, 12) == "abcdefghijkl"
@@ -113,7 +103,7 @@ test "a removed file lasts while its only mapping is split and switched" {
 
 test "a just-in-time compiler switches a page back and forth for free" {
   sharing = each(Sharing.all)
-  var (machine, _, space) = mapped(sharing)
+  var (machine, _, space) = mapped(three_pages, sharing)
   machine.store(space, 0, "A")
   counts = Counts { filled: 1, copied: Int(sharing == :private) }
   expect machine.counts == counts and machine.frames_in_use() == 4
@@ -126,12 +116,12 @@ test "a just-in-time compiler switches a page back and forth for free" {
 
   expect machine.counts == counts and machine.frames_in_use() == 4
   expect seen(edit machine, space, 0, 4) == "ABcd"
-  expect layout(machine, space) == [(0, 4, true), (4, 8, true)]
+  expect permissions(machine, space) == [(0, 4, true), (4, 8, true)]
 }
 
 // The space has stored "A" at 0, and then made all of its mapping read-only.
 fn sealed(sharing: Sharing) -> (Machine, FileId, SpaceId) {
-  var (machine, file, space) = mapped(sharing)
+  var (machine, file, space) = mapped(three_pages, sharing)
   machine.store(space, 0, "A")
   machine.set_writable(space, 0, 12, false)
   (machine, file, space)
@@ -158,7 +148,7 @@ test "a store is still free after its page was made read-only twice, or split fr
 
 test "switching doesn't spare a page that was only loaded its first store's fault" {
   sharing = each(Sharing.all)
-  var (machine, file, space) = mapped(sharing)
+  var (machine, file, space) = mapped(three_pages, sharing)
   machine.write(file, 0, "1")
   _ = machine.load(space, 0, 4)
   machine.set_writable(space, 0, 12, false)
