@@ -1,5 +1,5 @@
 import filemap { Machine, Mapping, Run }
-import ./helpers { contents, machine_with, on_disk, space_with, spans }
+import ./helpers { contents, machine_with, on_disk, shown, space_with, spans }
 
 test "neighboring dirty pages are written as one run, and the last run stops at the end" {
   var (machine, file) = machine_with("aaaabbbbccccddddee")
@@ -83,4 +83,29 @@ test "a sync gives files in the order that the range first shows them" {
 
   expect machine.sync(space, 0, 16).map(run => (run.file, run.offset))
     == [(files[1], 0), (files[1], 8), (files[2], 0), (files[0], 0)]
+}
+
+test "part of the disk can be read, and has a write's size before its bytes" {
+  var (machine, file) = machine_with("abcdefgh")
+  machine.write(file, 6, "XYZ")
+  expect shown(machine.read(file, 5, 99)) == "fXYZ"
+  expect shown(machine.read_disk(file, 5, 99)) == "fgh."
+  expect machine.read_disk(file, 9, 99).is_empty()
+  expect machine.read_disk(file, -1, 99) fails :out_of_range
+  expect machine.read_disk(file, 5, -1) fails :out_of_range
+
+  expect spans(machine.flush(file)) == [(4, 5)]
+  expect shown(machine.read_disk(file, 5, 99)) == "fXYZ"
+}
+
+test "truncating dirties nothing, and writing a byte that's already there dirties its page" {
+  var (machine, file) = machine_with("abcdefgh")
+  machine.truncate(file, 6)
+  machine.truncate(file, 12)
+  expect machine.flush(file).is_empty() and machine.frames_in_use() == 2
+
+  machine.write(file, 4, "e")
+  expect machine.frames_in_use() == 3
+  expect spans(machine.flush(file)) == [(4, 4)] and machine.frames_in_use() == 2
+  expect on_disk(machine, file) == "abcdef......"
 }

@@ -166,3 +166,16 @@ test "a child has what its parent stored past the file's end" {
   machine.truncate(file, 4)
   for space in [parent, child] { expect seen(edit machine, space, 0, 4) == "ab.." }
 }
+
+test "a child that touches nothing still costs its parent a page fault, but no copy" {
+  var (machine, _, parent) = mapped("abcdefgh", :private)
+  machine.store(parent, 0, "X")
+  expect seen(edit machine, parent, 4, 1) == "e"
+  machine.remove_space(machine.fork(parent))
+  expect machine.counts == Counts { filled: 2, copied: 1, dropped: 1 }
+
+  machine.store(parent, 1, "Y")
+  expect machine.counts == Counts { filled: 3, copied: 1, dropped: 1 }
+  expect machine.copies_held(parent) == HeldCopies { alone: 1 }
+  expect seen(edit machine, parent, 0, 8) == "XYcdefgh" and machine.frames_in_use() == 3
+}

@@ -89,3 +89,16 @@ test "failures say what went wrong" {
   expect "{Fault { address: 8, kind: :unmapped }}" == "fault at address 8: nothing is mapped there"
   expect "{Refusal.empty}" == "a mapping needs at least one byte"
 }
+
+test "holes that were loaded are still found once their mapping is split" {
+  var (machine, file) = machine_with("")
+  machine.truncate(file, 264)
+  space = machine.create_space()
+  machine.map(Mapping { space, address: 0, size: 12, file, offset: 252, sharing: :shared })
+  expect seen(edit machine, space, 0, 12) == "............"
+  machine.unmap(space, 4, 4)
+
+  machine.write(file, 252, "abcdefghijkl")
+  expect seen(edit machine, space, 0, 4) == "abcd" and seen(edit machine, space, 8, 4) == "ijkl"
+  expect machine.counts == Counts { filled: 5, dropped: 3 } and machine.frames_in_use() == 3
+}

@@ -1,5 +1,5 @@
 import filemap { Mapping }
-import ./helpers { machine_with, space_with }
+import ./helpers { machine_with, mapped, space_with }
 
 // Each mapping's address, size and offset.
 fn extents(mappings: [Mapping]) -> List<(Int, Int, Int)> {
@@ -63,4 +63,21 @@ test "every mapping of a file's page is found, in any space" {
   machine.map(Mapping { space: first, address: 0, size: 8, file, offset: 12, sharing: :shared })
   expect machine.mappings_of(file, 15, 1).map(each => each.space) == [first, second, first]
   expect extents(machine.mappings_of(file, 16, 1)) == [(0, 8, 12)]
+}
+
+test "a switch leaves a split mapping's first piece in its place, and an unmap doesn't" {
+  var (machine, file, first) = mapped("abcdefgh", :shared)
+  second = machine.create_space()
+  for at in [0, 4] {
+    machine.map(Mapping { space: second, address: at, size: 4, file, offset: at, sharing: :shared })
+  }
+
+  var switched = copy machine
+  switched.set_writable(first, 4, 4, false)
+  expect switched.mappings_of(file, 0, 8).map(each => (each.space, each.address))
+    == [(first, 0), (second, 0), (second, 4), (first, 4)]
+
+  machine.unmap(first, 4, 4)
+  expect machine.mappings_of(file, 0, 8).map(each => (each.space, each.address))
+    == [(second, 0), (first, 0), (second, 4)]
 }

@@ -1,4 +1,4 @@
-// What a shared store costs around a file's end.
+// Which shared stores take a page fault, above all around a file's end.
 
 import filemap { Machine, Mapping, SpaceId }
 import ./helpers { contents, mapped, on_disk, seen, spans }
@@ -80,4 +80,16 @@ test "a clean page still has to be dirtied, and a store that's wholly past the e
   machine.store(space, 2, "CD")
   expect machine.counts.filled == 2
   expect spans(machine.flush(file)) == [(0, 4)] and on_disk(machine, file) == "AbCD"
+}
+
+test "a page takes a first store's fault at each address that shows it, in each space" {
+  var (machine, file, parent) = mapped("abcdefgh", :shared, size: 4)
+  machine.map(Mapping { space: parent, address: 4, size: 4, file, sharing: :shared })
+  machine.store(parent, 0, "1")
+  machine.store(parent, 5, "2")
+  child = machine.fork(parent)
+  machine.store(child, 2, "3")
+  machine.store(parent, 3, "4")
+  expect contents(machine, file) == "1234efgh" and machine.counts.filled == 3
+  expect spans(machine.flush(file)) == [(0, 4)] and machine.counts.protected == 3
 }

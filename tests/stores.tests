@@ -1,5 +1,5 @@
-import filemap { Fault, Mapping, Sharing }
-import ./helpers { contents, machine_with, on_disk, seen, space_with, spans }
+import filemap { Counts, Fault, Mapping, Sharing }
+import ./helpers { contents, machine_with, mapped, on_disk, seen, space_with, spans }
 
 test "a shared store is seen by reads and other mappings, and is flushed even after an unmap" {
   var (machine, file) = machine_with("aaaabbbbcccc")
@@ -127,4 +127,23 @@ test "a store that reaches one page of a file twice goes in order of address" {
     (:private, :shared) => ("a123XYcd", "XYcd")
     (:private, :private) => ("a123XYcd", "abcd")
   }
+}
+
+test "a copy of a Machine is a snapshot, which goes its own way" {
+  var (machine, file, space) = mapped("abcdefgh", :private)
+  machine.store(space, 0, "X")
+  var snapshot = copy machine
+  machine.truncate(file, 0)
+  snapshot.store(space, 1, "Y")
+  expect seen(edit snapshot, space, 0, 8) == "XYcdefgh" and snapshot.frames_in_use() == 3
+  expect machine.load(space, 0, 1) fails Fault { address: 0, kind: :beyond_end }
+  expect machine.frames_in_use() == 0
+}
+
+test "a store beyond the end of a read-only mapping's file is read_only, unless it has no bytes" {
+  var (machine, _, space) = mapped("abcdefgh", :shared, size: 12, is_writable: false)
+  expect machine.store(space, 8, "X") fails Fault { address: 8, kind: :read_only }
+  expect machine.load(space, 8, 1) fails Fault { address: 8, kind: :beyond_end }
+  for address in [8, 12, -1] { machine.store(space, address, "") }
+  expect machine.counts == Counts {}
 }
