@@ -251,5 +251,5 @@ prove are checked at run time, and panic.
 tests/model.tests takes random steps in the package and in a plain byte-by-byte version, and compares
 every file, disk, mapping and count after each one. tests/scale.tests has large pages and pages that
 many mappings show, tests/extremes.tests looks for panics at the edges of an Int, tests/gone.tests gives
-every call a stale id, test/large.stet tries large sizes and times switches in built code, and
-test/forks.sh and test/crowds.sh time forks, and calls under 10,000 spaces, in an optimized build.
+every call a stale id, and tests/large/ tries large sizes in built code, and times switches, forks
+and calls under 10,000 spaces.

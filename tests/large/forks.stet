@@ -1,25 +1,24 @@
-// Forks a large space many times, and a small one into many children. test/forks.sh runs this.
+// Forks a large space many times, and a small one into many children.
 
 import filemap { HeldCopies, Machine, Mapping }
-
-const page = 4096
-
-fn verify(holds: Bool, what: Str) {
-  if not holds { panic("not true: {what}") }
-}
+import ./helpers { TimeLimit, mapped_holes, page, verify }
 
 fn busy_server() {
-  start = Clock.monotonic()
+  limit = TimeLimit.new(10s)
   (size, sparse_size) = (64 << 20, 1 << 40)
-  var machine = Machine.new()
-  (file, sparse) = (machine.create_file(), machine.create_file())
+  var (machine, file, parent) = mapped_holes(size, :private)
   machine.write(file, 0, List.filled(size, u8(1)))
   machine.flush(file)
+  sparse = machine.create_file()
   machine.truncate(sparse, sparse_size)
-  parent = machine.create_space()
-  heap = Mapping { space: parent, address: 0, size, file, sharing: :private }
-  machine.map(heap)
-  machine.map(Mapping { ..heap, address: size, size: sparse_size, file: sparse })
+  machine.map(Mapping {
+    space: parent,
+    address: size,
+    size: sparse_size,
+    file: sparse,
+    sharing: :private,
+  })
+
   bytes = List.filled_by(size, i => u8(1 + i % 251))
   machine.store(parent, 0, bytes)
 
@@ -37,17 +36,13 @@ fn busy_server() {
   verify(machine.frames_in_use() == frames, "the children's copies are freed")
   verify(machine.counts.copied == copied + 1000, "each child made one copy")
   verify(machine.load(parent, 0, size) == bytes, "the parent's bytes are unchanged")
-  verify(Clock.monotonic() - start < 10s, "1,000 forks take less than 10 seconds")
+  limit.verify("forking 1,000 times")
 }
 
 // This would take minutes if a call took a step for each space that holds a copy.
 fn many_children() {
-  start = Clock.monotonic()
-  var machine = Machine.new(64)
-  file = machine.create_file()
-  machine.truncate(file, 64)
-  parent = machine.create_space()
-  machine.map(Mapping { space: parent, address: 0, size: 64, file, sharing: :private })
+  limit = TimeLimit.new(10s)
+  var (machine, _, parent) = mapped_holes(64, :private, page_size: 64)
   machine.store(parent, 0, "P")
   children = List.filled_by(200_000, _ => machine.fork(parent))
   verify(machine.frames_in_use() == 1, "they all hold one copy")
@@ -58,7 +53,7 @@ fn many_children() {
   }
 
   verify(machine.copies_held(parent) == HeldCopies { alone: 1 }, "the parent is its last holder")
-  verify(Clock.monotonic() - start < 10s, "other spaces don't slow a fork down")
+  limit.verify("forking and removing 200,000 children")
 }
 
 fn main() {

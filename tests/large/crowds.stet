@@ -1,22 +1,14 @@
-// Times calls that a crowd of other spaces mustn't slow down. test/crowds.sh runs this.
+// Times calls that a crowd of other spaces mustn't slow down.
 
 import filemap { Counts, HeldCopies, Machine, Mapping, Sharing }
+import ./helpers { TimeLimit, mapped_holes, page, verify }
 
-const page = 4096
 const crowd = 10_000
 
-fn verify(holds: Bool, what: Str) {
-  if not holds { panic("not true: {what}") }
-}
-
 fn holes_under_idle_children() {
-  start = Clock.monotonic()
+  limit = TimeLimit.new(10s)
   size = 1 << 30
-  var machine = Machine.new()
-  file = machine.create_file()
-  machine.truncate(file, size)
-  parent = machine.create_space()
-  machine.map(Mapping { space: parent, address: 0, size, file, sharing: :shared })
+  var (machine, _, parent) = mapped_holes(size, :shared)
   for _ in 0..crowd { _ = machine.fork(parent) }
   for at in 0..size by page {
     verify(machine.load(parent, at, 1) == [0], "a hole is zeros")
@@ -25,7 +17,7 @@ fn holes_under_idle_children() {
 
   verify(machine.counts == Counts { filled: 524_288, dropped: 262_144 }, "each page faults twice")
   verify(machine.frames_in_use() == 262_144, "each page takes one of memory")
-  verify(Clock.monotonic() - start < 10s, "1 GiB of holes is filled in less than 10 seconds")
+  limit.verify("filling 1 GiB of holes")
 }
 
 // What each of a crowd has done with a file. None of it leaves an entry for the holes that are then
@@ -34,22 +26,12 @@ type Past = nothing | loaded_another_hole | has_a_copy | loaded_and_mapped_again
 
 // Each of these would take half a minute if filling a hole took a step for each of its mappings.
 fn holes_under_crowd(past: Past, sharing: Sharing, is_by_write: Bool) {
-  start = Clock.monotonic()
+  limit = TimeLimit.new(10s)
   (count, last) = (250_000, 250_000 * 16)
-  var machine = Machine.new(16)
-  file = machine.create_file()
-  machine.truncate(file, last + 1)
-  mapping = Mapping {
-    space: machine.create_space(),
-    address: 0,
-    size: last + 1,
-    file,
-    sharing: :shared,
-  }
-
+  var (machine, file, writer) = mapped_holes(last + 1, :shared, page_size: 16)
   reader = machine.create_space()
+  mapping = Mapping { space: reader, address: 0, size: last + 1, file, sharing }
   machine.map(mapping)
-  machine.map(Mapping { ..mapping, space: reader, sharing })
   for i in 0..crowd {
     space = machine.create_space()
     other = Mapping {
@@ -73,32 +55,27 @@ fn holes_under_crowd(past: Past, sharing: Sharing, is_by_write: Bool) {
 
   dropped = machine.counts.dropped
   for at in 0..last by 16 {
-    for space in [mapping.space, reader] {
-      verify(machine.load(space, at, 1) == [0], "it's a hole")
-    }
+    for space in [writer, reader] { verify(machine.load(space, at, 1) == [0], "it's a hole") }
 
-    if is_by_write { machine.write(file, at, "x") } else { machine.store(mapping.space, at, "x") }
+    if is_by_write { machine.write(file, at, "x") } else { machine.store(writer, at, "x") }
     verify(machine.load(reader, at, 1) == ['x'], "the reader sees the hole filled")
   }
 
   verify(machine.counts.dropped == dropped + 2 * count, "each hole drops two entries")
-  verify(Clock.monotonic() - start < 10s, "spaces that haven't loaded a hole don't slow filling it")
+  limit.verify("filling holes that the crowd has no entries for")
 }
 
 fn shortening_one_huge_copy() {
   size = 100_000
-  var machine = Machine.new(2 << 20)
-  file = machine.create_file()
+  var (machine, file, parent) = mapped_holes(size, :private, page_size: 2 << 20)
   machine.write(file, 0, "a".repeat(size))
-  parent = machine.create_space()
-  machine.map(Mapping { space: parent, address: 0, size, file, sharing: :private })
   machine.store(parent, 0, "x")
   children = List.filled_by(crowd, _ => machine.fork(parent))
 
-  start = Clock.monotonic()
+  limit = TimeLimit.new(10s)
   for cuts in 1..=1000 {
     machine.truncate(file, size - 64 * cuts)
-    verify(Clock.monotonic() - start < 10s, "1,000 shortenings take less than 10 seconds")
+    limit.verify("shortening the file 1,000 times")
   }
 
   verify(machine.frames_in_use() == 2, "the file and the copy take a page each")
@@ -126,7 +103,7 @@ fn huge_copies_under_crowd(call: Call) {
   }
 
   holders = List.filled_by(crowd, i => machine.fork(parents[i % 2]))
-  start = Clock.monotonic()
+  limit = TimeLimit.new(2s)
   match call {
     :shorten => {
       machine.truncate(file, 2)
@@ -147,7 +124,7 @@ fn huge_copies_under_crowd(call: Call) {
     :exit => for space in holders { machine.remove_space(space) }
   }
 
-  verify(Clock.monotonic() - start < 2s, "no holder adds a step that grows with the page size")
+  limit.verify("{call.name} under 10,000 holders of huge copies")
 }
 
 fn main() {

@@ -2,20 +2,11 @@
 // the largest file and mapping that an Int allows.
 
 import filemap { Fault, Machine, Mapping, Run }
-
-const page = 4096
-
-fn verify(holds: Bool, what: Str) {
-  if not holds { panic("not true: {what}") }
-}
+import ./helpers { TimeLimit, mapped_holes, page, verify }
 
 fn much_data() {
   size = 256 << 20
-  var machine = Machine.new()
-  file = machine.create_file()
-  machine.truncate(file, size)
-  space = machine.create_space()
-  machine.map(Mapping { space, address: 0, size, file, sharing: :shared })
+  var (machine, file, space) = mapped_holes(size, :shared)
   machine.map(Mapping { space, address: size, size, file, sharing: :private })
 
   bytes = List.filled_by(size, i => u8(1 + i % 251))
@@ -79,14 +70,9 @@ fn largest_range(page_size: Int) {
 }
 
 fn huge_switches() {
-  start = Clock.monotonic()
+  limit = TimeLimit.new(10s)
   size = 1 << 40
-  var machine = Machine.new()
-  file = machine.create_file()
-  machine.truncate(file, size)
-  space = machine.create_space()
-  mapping = Mapping { space, address: 0, size, file, sharing: :private }
-  machine.map(mapping)
+  var (machine, file, space) = mapped_holes(size, :private)
   machine.store(space, 0, "a")
   machine.store(space, size - 1, "z")
   for _ in 0..10_000 {
@@ -94,20 +80,17 @@ fn huge_switches() {
     machine.set_writable(space, 0, size, true)
   }
 
-  verify(Clock.monotonic() - start < 10s, "1 TiB is switched 10,000 times in less than 10 seconds")
+  limit.verify("switching 1 TiB 10,000 times")
+  mapping = Mapping { space, address: 0, size, file, sharing: :private }
   verify(machine.mappings_in(space) == [mapping], "it's still one mapping")
   verify(machine.load(space, 0, 1) + machine.load(space, size - 1, 1) == ['a', 'z'], "it has both")
 }
 
 // This would take minutes if a call took a step for each mapping or entry outside its range.
 fn many_switches() {
-  start = Clock.monotonic()
+  limit = TimeLimit.new(30s)
   count = 100_000
-  var machine = Machine.new(64)
-  file = machine.create_file()
-  machine.truncate(file, count * 64)
-  space = machine.create_space()
-  machine.map(Mapping { space, address: 0, size: count * 64, file, sharing: :private })
+  var (machine, _, space) = mapped_holes(count * 64, :private, page_size: 64)
   machine.store(space, 0, List.filled(count * 64, u8(1)))
   counts = machine.counts
   for i in 0..count { machine.set_writable(space, i * 64, 64, false) }
@@ -115,7 +98,7 @@ fn many_switches() {
   machine.store(space, 0, List.filled(count * 64, u8(2)))
   verify(machine.mappings_in(space).size == count, "the pieces aren't merged")
   verify(machine.counts == counts, "every page is stored to for free")
-  verify(Clock.monotonic() - start < 30s, "the rest of a space doesn't slow a switch down")
+  limit.verify("switching 100,000 pages one by one")
 }
 
 fn main() {
