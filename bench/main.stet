@@ -1,6 +1,6 @@
 // Times the package on a file of 1 GiB, on 100,000 mappings, on forks and on switches.
 
-import filemap { Machine, Mapping }
+import filemap { Machine, Mapping, SpaceId }
 import random
 
 const page = 4096
@@ -106,15 +106,19 @@ fn many_mappings() {
   })
 }
 
-fn forks() {
-  size = 64 << 20
+// A space that has private copies of `size` bytes at `base`.
+fn space_with_copies(size: Int) -> (Machine, SpaceId) {
   var machine = Machine.new()
   file = machine.create_file()
   machine.truncate(file, size)
   space = machine.create_space()
   machine.map(Mapping { space, address: base, size, file, sharing: :private })
   for at in 0..size by page { machine.store(space, base + at, [1]) }
+  (machine, space)
+}
 
+fn forks() {
+  var (machine, space) = space_with_copies(64 << 20)
   timed("fork 64 MiB of copies, and remove the child", 1000, () => {
     for _ in 0..1000 { machine.remove_space(machine.fork(space)) }
     machine.counts.dropped
@@ -123,13 +127,7 @@ fn forks() {
 
 fn switches() {
   size = 64 << 20
-  var machine = Machine.new()
-  file = machine.create_file()
-  machine.truncate(file, size)
-  space = machine.create_space()
-  machine.map(Mapping { space, address: base, size, file, sharing: :private })
-  for at in 0..size by page { machine.store(space, base + at, [1]) }
-
+  var (machine, space) = space_with_copies(size)
   for (name, span, count) in [("64 MiB of copies", size, 1000), ("one page", page, 1_000_000)] {
     timed("switch {name} and back, and store", count, () => {
       for _ in 0..count {
