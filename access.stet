@@ -198,7 +198,7 @@ inline fn Machine.store_through(
   claim has_stored_piece(self, old self, space, address, bytes), same_holds(@memory, old @memory)
   claim costs_nothing(self, old self)
 
-  proof entry_is_the_holders(self, space, page, entry)
+  proof open_entry_has_its_role(self, space, page, entry)
   prove if @place_at(space, address) is some(place) and not @has_copy(space, page) {
     place.offset + bytes.size <= (@size_of(place.file) else 0)
       and page_at(place.offset, @memory.page_size) == @slot_at(space, page)?.file_page
@@ -314,11 +314,11 @@ fn Machine.check_access(self, space: SpaceId, address: Int, size: Int, access: A
     invariant at >= address and @allows(space.id, address, at, access)
 
     page = @memory.page_of(at)
-    touched = @spaces.at(space.id).region_at(page) else fail Fault { address: at, kind: :unmapped }
-    if access == :store and not touched.is_writable { fail Fault { address: at, kind: :read_only } }
+    region = @spaces.at(space.id).region_at(page) else fail Fault { address: at, kind: :unmapped }
+    if access == :store and not region.is_writable { fail Fault { address: at, kind: :read_only } }
 
-    in_file = PageRange { first: 0, end: @memory.pages_for(@files.at(touched.file).size) }
-    backed = touched.pages_showing(in_file)
+    in_file = PageRange { first: 0, end: @memory.pages_for(@files.at(region.file).size) }
+    backed = region.pages_showing(in_file)
     if page >= backed.end { fail Fault { address: at, kind: :beyond_end } }
     at = @memory.start_of(backed.end)
   }

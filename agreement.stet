@@ -81,24 +81,24 @@ spec fn is_right(
   entry: Entry,
   space: Id<Space>,
   page: Int,
-  holder: Region,
+  region: Region,
   memory: Frames,
   files: IdMap<File>,
 ) -> Bool {
-  file = files.get(holder.file) else return false
-  file_page = holder.shown_page(page)
+  file = files.get(region.file) else return false
+  file_page = region.shown_page(page)
   start = page_start(file_page, memory.page_size)
-  if start >= file.size or (entry.storable > 0 and not holder.is_writable) { return false }
+  if start >= file.size or (entry.storable > 0 and not region.is_writable) { return false }
 
   if memory.copy_at(space, page) is not none {
-    holder.sharing == :private
-      and memory.holder(entry.frame) == :private_copy(holder.file, file_page)
+    region.sharing == :private
+      and memory.role(entry.frame) == :private_copy(region.file, file_page)
       and (entry.storable == 0
         or (entry.storable == memory.page_size and not memory.is_joint(space, page)))
   } else {
     (file.cached(file_page) else zero_frame) == entry.frame
       and (entry.storable == 0
-        or (holder.sharing == :shared
+        or (region.sharing == :shared
           and file.is_dirty(file_page)
           and entry.storable <= min(memory.page_size, file.size - start)))
   }
@@ -164,15 +164,15 @@ proof fn entry_shows_what_is_seen(
 
 // An entry that can be stored to has the frame of its own copy, or of the file's page that it
 // shows.
-proof fn entry_is_the_holders(machine: Machine, space: Id<Space>, page: Int, entry: Entry) {
+proof fn open_entry_has_its_role(machine: Machine, space: Id<Space>, page: Int, entry: Entry) {
   require Int.min_value() <= page <= Int.max_value()
   require entry_at(machine.spaces, space, page) == entry, entry.storable > 0
   claim machine.slot_at(space, page) is some(slot)
-    and machine.memory.holder(entry.frame)
+    and machine.memory.role(entry.frame)
       == if slot.sharing == :private {
-        Holder.private_copy(slot.file, slot.file_page)
+        Role.private_copy(slot.file, slot.file_page)
       } else {
-        Holder.cache(slot.file, slot.file_page)
+        Role.cache(slot.file, slot.file_page)
       }
 
   claim machine.has_copy(space, page) == (machine.slot_at(space, page)?.sharing == :private)

@@ -8,7 +8,7 @@ part access, agreement, entries, forking, mappings, meaning, storing, switching
 
 import idmap { Id, IdMap }
 import ./core/file { File, Offset, PageRange, View, all_pages }
-import ./core/frames { Frame, Frames, Holder, same_frames, same_holds, zero_frame }
+import ./core/frames { Frame, Frames, Role, same_frames, same_holds, zero_frame }
 import ./core/holes { LoadedHoles, Loader }
 import ./core/page_map { Page, PageMap }
 import ./core/paging { page_at, page_start, place_in_page, same_size_same_pages, touches }

@@ -85,22 +85,22 @@ pub fn Machine.set_writable(edit self, space: SpaceId, address: Int, size: Int, 
 fn Machine.switch_part(
   edit self,
   space: Id<Space>,
-  holder: Region,
+  region: Region,
   pages: PageRange,
   is_writable: Bool,
 ) {
-  proved require @is_mapped(View { space, region: holder }) and holder.is_writable != is_writable
-  proved require max(holder.first, pages.first) < min(holder.end, pages.end)
+  proved require @is_mapped(View { space, region }) and region.is_writable != is_writable
+  proved require max(region.first, pages.first) < min(region.end, pages.end)
   claim same_files(self, old self)
   claim every other: Id<Space>, page: Int {
-    if other == space and holder.has(page) {
+    if other == space and region.has(page) {
       is_switched(self, old self, space, page, pages, is_writable)
     } else {
       is_left_alone(self, old self, other, page)
     }
   }
 
-  part = holder.overlap(pages)
+  part = region.overlap(pages)
   prove every page: Int {
     if linked_at(@spaces, space, page) is some(linked) {
       @is_mapped(View { space, region: linked.region })
@@ -110,13 +110,13 @@ fn Machine.switch_part(
   @split_at(space, part.first)
   @split_at(space, part.end)
   prove every page: Int {
-    if holder.has(page) {
+    if region.has(page) {
       linked_at(@spaces, space, page) is some(linked)
-        and shows_the_same(linked.region, holder)
-        and linked.region.is_writable == holder.is_writable
+        and shows_the_same(linked.region, region)
+        and linked.region.is_writable == region.is_writable
         and linked.region.first
           == (if page < part.first {
-            holder.first
+            region.first
           } else if page < part.end {
             part.first
           } else {
@@ -128,7 +128,7 @@ fn Machine.switch_part(
           } else if page < part.end {
             part.end
           } else {
-            holder.end
+            region.end
           })
     } else {
       linked_at(@spaces, space, page)?.region == linked_at(old @spaces, space, page)?.region

@@ -4,7 +4,7 @@
 // when the page is first dirtied, and writing the page back just gives that frame up.
 
 import idmap { Id }
-import ./frames { Frame, Frames, Holder, same_frames, same_holds, zero_frame }
+import ./frames { Frame, Frames, Role, same_frames, same_holds, zero_frame }
 import ./intervals { Interval, IntervalTree }
 import ./page_map { Page, PageMap }
 import ./paging { page_at, page_start, place_in_page }
@@ -226,7 +226,7 @@ pub fn File.shrink_to(edit self, id: ProofOnly<Id<File>>, edit frames: Frames, s
 fn release_pages(edit held: PageMap<Frame>, edit frames: Frames, pages: PageRange) {
   proved require every page: Int {
     if held.at(page) is some(frame) and frame != zero_frame {
-      frames.holder(frame) is some(holder) and holder.page() == page and holder.file() is not none
+      frames.role(frame) is some(role) and role.page() == page and role.owner() is not none
     }
   }
 
@@ -312,13 +312,13 @@ pub spec fn File.disk_byte(self, frames: Frames, offset: Int) -> u8 {
 pub spec fn File.is_sound(self, id: Id<File>, frames: Frames) -> Bool {
   (every page: Int {
     if @cache.at(page) is some(frame) {
-      0 <= page_start(page, frames.page_size) < @size and frames.holder(frame) == :cache(id, page)
+      0 <= page_start(page, frames.page_size) < @size and frames.role(frame) == :cache(id, page)
     }
   })
     and (every page: Int {
       if @dirty.at(page) is some(frame) {
         @cache.at(page) is not none
-          and (frame == zero_frame or frames.holder(frame) == :disk(id, page))
+          and (frame == zero_frame or frames.role(frame) == :disk(id, page))
       }
     })
     and every offset: Int {
@@ -328,17 +328,16 @@ pub spec fn File.is_sound(self, id: Id<File>, frames: Frames) -> Bool {
     }
 }
 
-// The frames that aren't this file's have kept their holders and their bytes.
+// The frames that aren't this file's have kept their roles and their bytes.
 pub spec fn spares_others(frames: Frames, before: Frames, id: Id<File>) -> Bool {
   frames.page_size == before.page_size and same_holds(frames, before) and every frame: Frame {
-    if before.holder(frame) is some(holder) and holder.file() != id {
-      frames.holder(frame) == holder
-        and every i: Int { frames.byte(frame, i) == before.byte(frame, i) }
+    if before.role(frame) is some(role) and role.owner() != id {
+      frames.role(frame) == role and every i: Int { frames.byte(frame, i) == before.byte(frame, i) }
     }
   }
 }
 
-// No byte has changed, and no frame has lost its holder but those that `held` has in first..end.
+// No byte has changed, and no frame has lost its role but those that `held` has in first..end.
 spec fn has_released(
   frames: Frames,
   before: Frames,
@@ -347,9 +346,8 @@ spec fn has_released(
   end: Int,
 ) -> Bool {
   same_frames(frames, before) and same_holds(frames, before) and every frame: Frame {
-    if before.holder(frame) is some(holder) {
-      frames.holder(frame) == holder
-        or (first <= holder.page() < end and held.at(holder.page()) == frame)
+    if before.role(frame) is some(role) {
+      frames.role(frame) == role or (first <= role.page() < end and held.at(role.page()) == frame)
     }
   }
 }

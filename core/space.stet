@@ -17,8 +17,8 @@ pub data LinkedRegion { region: Region, link: Int }
 pub data Entry { frame: Frame, storable: u32 = 0, is_paused: Bool = false }
 
 // Whether an entry in this region has a private copy, and not one of the file's frames.
-pub fn Entry.is_private_copy(self, holder: Region, frames: Frames) -> Bool {
-  holder.sharing == :private and frames.is_copy(@frame)
+pub fn Entry.is_private_copy(self, region: Region, frames: Frames) -> Bool {
+  region.sharing == :private and frames.is_copy(@frame)
 }
 
 // Regions never overlap, and each is stored under its first page. A page only has an entry while
