@@ -33,7 +33,7 @@ test "LoadedHoles agrees with a plain Set, and keeps nothing that's empty" (step
     }
 
     expect holes.groups.all(
-      (_, group) => not group.is_empty() and group.all((_, slots) => slots != 0)
+      (_, group) => not group.is_empty() and group.all((_, mask) => mask != 0)
     )
   }
 }

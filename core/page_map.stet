@@ -1,20 +1,18 @@
 // A sparse table with a small value for each page number, as a page table or a page cache needs.
 //
-// Pages are grouped in leaves of 64. A lookup is usually two indexes, and at worst a hash. A walk
+// Each group of 64 pages has a leaf. A lookup is usually two indexes, and at worst a hash. A walk
 // over a range visits only the pages that are there, however wide the range is.
 
 import sorted { SortedMap }
-
-pub const leaf_bits = 6
-pub const leaf_size = 1 << leaf_bits
+import ./groups {
+  first_bit_from, first_gap_from, group_shift, group_size, has_bit, with_bit, without_bits,
+}
 
 // The number of a page, in a file or in an address space.
 pub type Page = Int where it >= 0
 
-pub type Slot = Int where 0 <= it < leaf_size
-
 // Bit i of `present` says whether values[i] is in use.
-type Leaf<T: Plain> { present: u64, values: [T; leaf_size] }
+type Leaf<T: Plain> { present: u64, values: [T; group_size] }
 
 // The values of some neighboring pages, from `first` on.
 pub data Stretch<T: Plain> { first: Page, values: [T] }
@@ -40,22 +38,22 @@ pub fn PageMap.new() -> PageMap<T> {
 pub inline fn PageMap.get(self, page: Int) -> T? {
   claim identical(result, @at(page))
 
-  leaf = @leaves.value_at(try position_of(@leaves, @hints, page >> leaf_bits))
-  slot = page & (leaf_size - 1)
-  if has_slot(leaf.present, slot) { leaf.values[slot] } else { none }
+  leaf = @leaves.value_at(try position_of(@leaves, @hints, page >> group_shift))
+  bit = page & (group_size - 1)
+  if has_bit(leaf.present, bit) { leaf.values[bit] } else { none }
 }
 
 pub fn PageMap.put(edit self, page: Page, value: T) {
   claim identical(@at(page), some(value))
   claim every other: Int { other == page or identical(@at(other), (old self).at(other)) }
 
-  key = page >> leaf_bits
-  slot = page & (leaf_size - 1)
+  key = page >> group_shift
+  bit = page & (group_size - 1)
   position = position_of(@leaves, @hints, key) else { @add_leaf(key, value) }
   @hints[key & (@hints.size - 1)] = position
   edit leaf = @leaves.value_at(position)
-  leaf.present = with_slot(leaf.present, slot)
-  leaf.values[slot] = value
+  leaf.present = with_bit(leaf.present, bit)
+  leaf.values[bit] = value
 }
 
 // Returns the new leaf's position.
@@ -64,7 +62,7 @@ fn PageMap.add_leaf(edit self, key: Int, filler: T) -> Int {
   claim @leaves.position(key) == result
   claim every page: Int { identical(@at(page), (old self).at(page)) }
 
-  @leaves[key] = Leaf { present: 0, values: [filler; leaf_size] }
+  @leaves[key] = Leaf { present: 0, values: [filler; group_size] }
   _ = @order.put(key, ())
   if @hints.size < 4 * @leaves.size { @hints = hints_for(@leaves, 4 * @hints.size) }
   @leaves.size - 1
@@ -84,12 +82,12 @@ pub fn PageMap.remove_in(edit self, first: Page, end: Page) {
 
   if first >= end { return }
 
-  var from_key = first >> leaf_bits
-  while @first_leaf_in(from_key, (end - 1) >> leaf_bits) is some(key) {
+  var from_key = first >> group_shift
+  while @first_leaf_in(from_key, (end - 1) >> group_shift) is some(key) {
     invariant every page: Int {
       identical(
         @at(page),
-        if first <= page < min(end, from_key * leaf_size) { none } else { (old self).at(page) },
+        if first <= page < min(end, from_key * group_size) { none } else { (old self).at(page) },
       )
     }
 
@@ -102,13 +100,13 @@ fn PageMap.remove_in_leaf(edit self, key: Int, first: Page, end: Page) {
   claim every page: Int {
     identical(
       @at(page),
-      if first <= page < end and page >> leaf_bits == key { none } else { (old self).at(page) },
+      if first <= page < end and page >> group_shift == key { none } else { (old self).at(page) },
     )
   }
 
-  base = key * leaf_size
+  base = key * group_size
   edit leaf = @leaves[key]
-  leaf.present = without_slots(leaf.present, first - base, end - base)
+  leaf.present = without_bits(leaf.present, first - base, end - base)
   if leaf.present == 0 { @remove_leaf(key) }
 }
 
@@ -133,13 +131,13 @@ pub fn PageMap.update_in<T: Plain + Equal>(
 
   if first >= end { return 0 }
 
-  var from_key = first >> leaf_bits, count = 0
-  while @first_leaf_in(from_key, (end - 1) >> leaf_bits) is some(key) {
+  var from_key = first >> group_shift, count = 0
+  while @first_leaf_in(from_key, (end - 1) >> group_shift) is some(key) {
     decreases end - from_key
     invariant every page: Int {
       identical(
         @at(page),
-        changed((old self).at(page), first <= page < min(end, from_key * leaf_size), change),
+        changed((old self).at(page), first <= page < min(end, from_key * group_size), change),
       )
     }
 
@@ -160,21 +158,21 @@ fn PageMap.update_in_leaf<T: Plain + Equal>(
   claim every page: Int {
     identical(
       @at(page),
-      changed((old self).at(page), first <= page < end and page >> leaf_bits == key, change),
+      changed((old self).at(page), first <= page < end and page >> group_shift == key, change),
     )
   }
 
-  base = key * leaf_size
+  base = key * group_size
   edit leaf = @leaves[key]
   spec before = leaf
-  from = (first - base).clamp(0, leaf_size)
+  from = (first - base).clamp(0, group_size)
   var count = 0
-  for slot in from..(end - base).clamp(from, leaf_size) {
+  for bit in from..(end - base).clamp(from, group_size) {
     invariant leaf.present == before.present
-    invariant every other in 0..leaf_size {
+    invariant every other in 0..group_size {
       identical(
         leaf.values[other],
-        if from <= other < slot and has_slot(before.present, other) {
+        if from <= other < bit and has_bit(before.present, other) {
           change(before.values[other])
         } else {
           before.values[other]
@@ -182,10 +180,10 @@ fn PageMap.update_in_leaf<T: Plain + Equal>(
       )
     }
 
-    if has_slot(leaf.present, slot) {
-      value = change(leaf.values[slot])
-      count += Int(value != leaf.values[slot])
-      leaf.values[slot] = value
+    if has_bit(leaf.present, bit) {
+      value = change(leaf.values[bit])
+      count += Int(value != leaf.values[bit])
+      leaf.values[bit] = value
     }
   }
 
@@ -213,19 +211,19 @@ pub fn PageMap.first_stretch(self, first: Page, end: Page) -> Stretch<T>? {
       if first <= page < from { @at(page) is none }
     }
 
-    key = from >> leaf_bits
+    key = from >> group_shift
     if position_of(@leaves, @hints, key) is some(position) {
       leaf = @leaves.value_at(position)
-      if first_slot_from(leaf.present, from & (leaf_size - 1)) is some(slot) {
-        page = key * leaf_size + slot
+      if first_bit_from(leaf.present, from & (group_size - 1)) is some(bit) {
+        page = key * group_size + bit
         if page >= end { return none }
 
-        gap = first_gap_from(leaf.present, slot)
-        return Stretch { first: page, values: leaf.values[slot..min(gap, end - key * leaf_size)] }
+        gap = first_gap_from(leaf.present, bit)
+        return Stretch { first: page, values: leaf.values[bit..min(gap, end - key * group_size)] }
       }
     }
 
-    from = (try @first_leaf_in(key + 1, (end - 1) >> leaf_bits)) * leaf_size
+    from = (try @first_leaf_in(key + 1, (end - 1) >> group_shift)) * group_size
   }
 
   none
@@ -254,57 +252,14 @@ inline fn position_of<T: Plain>(leaves: Map<Int, Leaf<T>>, hints: [Size], key: I
   if guess < leaves.size and leaves.key_at(guess) == key { guess } else { leaves.position(key) }
 }
 
-pub fn has_slot(present: u64, slot: Slot) -> Bool { ((present >> slot) & 1) == 1 }
-
-pub fn with_slot(present: u64, slot: Slot) -> u64 {
-  claim every other in 0..leaf_size {
-    has_slot(result, other) == (other == slot or has_slot(present, other))
-  }
-
-  present | (u64(1) << slot)
-}
-
-pub fn without_slots(present: u64, first: Int, end: Int) -> u64 {
-  claim every slot in 0..leaf_size {
-    has_slot(result, slot) == (has_slot(present, slot) and not first <= slot < end)
-  }
-
-  present & (slots_below(first) | ~slots_below(end))
-}
-
-// The mask of a leaf's slots that are less than `limit`.
-fn slots_below(limit: Int) -> u64 {
-  if limit <= 0 { 0 } else if limit >= leaf_size { u64.max_value() } else { (u64(1) << limit) - 1 }
-}
-
-fn first_slot_from(present: u64, from: Slot) -> Slot? {
-  claim if result is some(slot) { from <= slot and has_slot(present, slot) }
-  claim every other in 0..leaf_size {
-    if from <= other < (result else leaf_size) { not has_slot(present, other) }
-  }
-
-  later = present & ~slots_below(from)
-  if later == 0 { none } else { later.trailing_zeros() }
-}
-
-// The first slot from `from` on that's not in use, or else the leaf's end.
-fn first_gap_from(present: u64, from: Slot) -> Int {
-  claim from <= result <= leaf_size and (result > from or not has_slot(present, from))
-  claim every slot in 0..leaf_size {
-    if from <= slot < result { has_slot(present, slot) }
-  }
-
-  (~present & ~slots_below(from)).trailing_zeros()
-}
-
 // The claims above are written in these terms.
 
 // The value that a page has, if any.
 pub spec fn PageMap.at(self, page: Int) -> T? {
   opaque
-  leaf = try @leaves.get(page >> leaf_bits)
-  slot = page & (leaf_size - 1)
-  if has_slot(leaf.present, slot) { leaf.values[slot] } else { none }
+  leaf = try @leaves.get(page >> group_shift)
+  bit = page & (group_size - 1)
+  if has_bit(leaf.present, bit) { leaf.values[bit] } else { none }
 }
 
 pub spec fn changed<T: Plain>(value: T?, is_reached: Bool, change: pure fn(T) -> T) -> T? {
