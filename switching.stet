@@ -254,9 +254,9 @@ spec fn is_switched(
 ) -> Bool {
   was = linked_at(before.spaces, space, page) else return false
   linked = linked_at(now.spaces, space, page) else return false
-  is_sealed = pages.has(page) and was.region.is_writable and not is_writable
+  is_made_read_only = pages.has(page) and was.region.is_writable and not is_writable
   is_piece(linked.region, was.region, page, pages, is_writable)
-    and entry_at(now.spaces, space, page) == before.paused_entry(space, page, is_sealed)
+    and entry_at(now.spaces, space, page) == before.paused_entry(space, page, is_made_read_only)
 }
 
 spec fn is_left_alone(now: Machine, before: Machine, space: Id<Space>, page: Int) -> Bool {
@@ -292,10 +292,10 @@ spec fn shows_the_same(piece: Region, whole: Region) -> Bool {
     and piece.file_first == whole.shown_page(piece.first)
 }
 
-// A page's entry, which lets no store in if it `is_sealed`, and remembers whether it did.
-spec fn Machine.paused_entry(self, space: Id<Space>, page: Int, is_sealed: Bool) -> Entry? {
+// A page's entry, which is paused if it let stores in and the page `is_made_read_only`.
+spec fn Machine.paused_entry(self, space: Id<Space>, page: Int, is_made_read_only: Bool) -> Entry? {
   entry = try entry_at(@spaces, space, page)
-  if not is_sealed { return entry }
+  if not is_made_read_only { return entry }
   Entry { frame: entry.frame, is_paused: entry.is_paused or entry.storable > 0 }
 }
 

@@ -26,11 +26,11 @@ pub data Slot {
   // page fault. Where the file ends has no part in that.
   is_touched: Bool = false,
   takes_stores: Bool = false,
-  is_owed_store: Bool = false,  // Whether it could be stored to when it was made read-only.
+  is_paused: Bool = false,  // Whether it could be stored to when it was made read-only.
 }
 
 // The slot, with a page fault for its next store.
-fn Slot.protected(self) -> Slot { Slot { ..self, takes_stores: false, is_owed_store: false } }
+fn Slot.protected(self) -> Slot { Slot { ..self, takes_stores: false, is_paused: false } }
 
 // `slots` is keyed by a space and a page of it.
 pub data PlainMachine {
@@ -93,7 +93,7 @@ pub fn PlainMachine.set_writable(edit self, space: Int, pages: [Int], is_writabl
   for page in changed {
     edit slot = @slots[(space, page)]
     slot.is_writable = is_writable
-    if slot.takes_stores { slot.is_owed_store = true }
+    if slot.takes_stores { slot.is_paused = true }
     slot.takes_stores = false
     if not changed.has(page - 1) { slot.is_first = true }
     if not changed.has(page + 1) and edit @slots.get((space, page + 1)) is some(next) {
@@ -177,7 +177,7 @@ pub fn PlainMachine.flush(edit self, file: Int, pages: [Int]) -> List<(Int, Int)
     for key in @showing(file, page) {
       if @slots[key].is_private or not @slots[key].is_writable { continue }
 
-      @counts.protected += Int(@slots[key].takes_stores or @slots[key].is_owed_store)
+      @counts.protected += Int(@slots[key].takes_stores or @slots[key].is_paused)
       @slots[key] = @slots[key].protected()
     }
   }
@@ -233,8 +233,8 @@ fn PlainMachine.store_in_page(edit self, key: (Int, Int), within: Int, bytes: [u
   start = slot.page * @page_size
   room = if slot.is_private { @page_size } else { @files[slot.file].bytes.size - start }
 
-  // A store that's owed is free, unless it has to copy the page or to dirty it.
-  is_free = slot.is_owed_store
+  // A store to a paused page is free, unless it has to copy the page or to dirty it.
+  is_free = slot.is_paused
     and if slot.is_private { @holders(key) == 1 } else { @files[slot.file].dirty.has(slot.page) }
   if is_free { @allow_stores(key) }
   is_fault = within < room and not @slots[key].takes_stores
@@ -261,5 +261,5 @@ fn PlainMachine.store_in_page(edit self, key: (Int, Int), within: Int, bytes: [u
 }
 
 fn PlainMachine.allow_stores(edit self, key: (Int, Int)) {
-  @slots[key] = Slot { ..@slots[key], is_touched: true, takes_stores: true, is_owed_store: false }
+  @slots[key] = Slot { ..@slots[key], is_touched: true, takes_stores: true, is_paused: false }
 }

@@ -41,7 +41,7 @@ test "a mapping that was first read-only can be made writable" {
   expect machine.store(space, 4, "Z") fails Fault { address: 4, kind: :read_only }
 }
 
-test "sealing a shared file flushes nothing, and the mapping still follows the file" {
+test "making a shared mapping read-only flushes nothing, and it still follows the file" {
   var (machine, file, space) = mapped(three_pages, :shared)
   machine.store(space, 0, "1")
   machine.set_writable(space, 0, 12, false)
@@ -120,7 +120,7 @@ test "a just-in-time compiler switches a page back and forth for free" {
 }
 
 // The space has stored "A" at 0, and then made all of its mapping read-only.
-fn sealed(sharing: Sharing) -> (Machine, FileId, SpaceId) {
+fn paused(sharing: Sharing) -> (Machine, FileId, SpaceId) {
   var (machine, file, space) = mapped(three_pages, sharing)
   machine.store(space, 0, "A")
   machine.set_writable(space, 0, 12, false)
@@ -138,7 +138,7 @@ fn cost_of_store(edit machine: Machine, space: SpaceId) -> (Int, Int, Int) {
 }
 
 test "a store is still free after its page was made read-only twice, or split from its neighbors" {
-  var (machine, _, space) = sealed(each(Sharing.all))
+  var (machine, _, space) = paused(each(Sharing.all))
   if each(false, true) { machine.set_writable(space, 0, 4, true) }
   machine.set_writable(space, 0, 4, false)
   machine.set_writable(space, 4, 4, true)
@@ -157,7 +157,7 @@ test "switching doesn't spare a page that was only loaded its first store's faul
 }
 
 test "a copy that a fork made joint while it was read-only is duplicated by the next store" {
-  var (machine, _, parent) = sealed(:private)
+  var (machine, _, parent) = paused(:private)
   child = machine.fork(parent)
   (storer, other) = each((parent, child), (child, parent))
   expect cost_of_store(edit machine, storer) == (1, 1, 1)
@@ -168,7 +168,7 @@ test "a copy that a fork made joint while it was read-only is duplicated by the 
 }
 
 test "a store is free if the child that held its copy has gone" {
-  var (machine, _, parent) = sealed(:private)
+  var (machine, _, parent) = paused(:private)
   child = machine.fork(parent)
   if each(false, true) { machine.set_writable(parent, 0, 12, true) }
   machine.remove_space(child)
@@ -177,7 +177,7 @@ test "a store is free if the child that held its copy has gone" {
 
 test "once a page is writable again, a fork or a flush treats it like any other" {
   sharing = each(Sharing.all)
-  var (machine, file, space) = sealed(sharing)
+  var (machine, file, space) = paused(sharing)
   machine.set_writable(space, 0, 12, true)
   machine.remove_space(machine.fork(space))
   machine.flush(file)
@@ -187,14 +187,14 @@ test "once a page is writable again, a fork or a flush treats it like any other"
 
 test "a shared store is free after a fork, and a private one after a flush" {
   sharing = each(Sharing.all)
-  var (machine, file, space) = sealed(sharing)
+  var (machine, file, space) = paused(sharing)
   machine.write(file, 3, "!")
   if sharing == :shared { _ = machine.fork(space) } else { machine.flush(file) }
   expect cost_of_store(edit machine, space) == (0, 0, 0)
 }
 
 test "a page that was flushed while it was read-only is dirtied by the next store" {
-  var (machine, file, space) = sealed(:shared)
+  var (machine, file, space) = paused(:shared)
   machine.flush(file)
   is_dirty_again = each(false, true)
   if is_dirty_again { machine.write(file, 0, "A") }
@@ -204,7 +204,7 @@ test "a page that was flushed while it was read-only is dirtied by the next stor
 }
 
 test "a shared store stops at an end that the file got while the page was read-only" {
-  var (machine, file, space) = sealed(:shared)
+  var (machine, file, space) = paused(:shared)
   machine.truncate(file, 2)
   expect cost_of_store(edit machine, space) == (0, 0, 0)
   machine.store(space, 1, "XYZ")
@@ -214,7 +214,7 @@ test "a shared store stops at an end that the file got while the page was read-o
 
 test "a page that was cut off while it was read-only comes back as zeros" {
   sharing = each(Sharing.all)
-  var (machine, file, space) = sealed(sharing)
+  var (machine, file, space) = paused(sharing)
   machine.truncate(file, 0)
   machine.truncate(file, 4)
   expect cost_of_store(edit machine, space) == (1, Int(sharing == :private), 1)
