@@ -167,7 +167,7 @@ inline fn Machine.store_directly(edit self, space: SpaceId, address: Int, bytes:
 
   proved require bytes.size > 0
   claim result
-    == (entry_at(old @spaces, space.id, page) is some(entry) and end_in_page <= entry.storable)
+    == (entry_at(old @spaces, space.id, page) is some(entry) and end_in_page <= entry.storable())
   claim if result {
     has_stored_piece(self, old self, space.id, address, bytes)
   } else {
@@ -177,7 +177,8 @@ inline fn Machine.store_directly(edit self, space: SpaceId, address: Int, bytes:
   claim same_holds(@memory, old @memory), costs_nothing(self, old self)
 
   entry = @entry(space, @memory.page_of(address)) else return false
-  if @memory.within_page(address) + bytes.size > entry.storable { return false }
+  :open(storable) = entry.state else return false
+  if @memory.within_page(address) + bytes.size > storable { return false }
 
   @store_through(entry, proof_only(space.id), address, bytes)
   true
@@ -194,7 +195,7 @@ inline fn Machine.store_through(
   spec page = page_at(address, old @memory.page_size)
 
   proved require entry_at(@spaces, space, page) == entry
-  proved require 0 < bytes.size <= entry.storable - place_in_page(address, @memory.page_size)
+  proved require 0 < bytes.size <= entry.storable() - place_in_page(address, @memory.page_size)
   claim has_stored_piece(self, old self, space, address, bytes), same_holds(@memory, old @memory)
   claim costs_nothing(self, old self)
 
@@ -263,8 +264,8 @@ fn Machine.store_in_page(edit self, space: SpaceId, address: Int, bytes: [u8]) {
   prove if (old self).is_free_store(space.id, address, bytes.size) {
     page = page_at(address, @memory.page_size)
     entry_at(@spaces, space.id, page) is some(entry)
-      and entry.storable > 0
-      and (@slot_at(space.id, page)?.sharing == :shared or entry.storable == @memory.page_size)
+      and entry.storable() > 0
+      and (@slot_at(space.id, page)?.sharing == :shared or entry.storable() == @memory.page_size)
   }
 
   if not @store_directly(space, address, bytes) { @fill_and_store(space, address, bytes) }
@@ -286,13 +287,8 @@ fn Machine.fill_and_store(edit self, space: SpaceId, address: Int, bytes: [u8]) 
 
   within = @memory.within_page(address)
   entry = @fill_for_store(space, @memory.page_of(address), within) else return
-  spec filled = self
-  @store_through(
-    entry,
-    proof_only(space.id),
-    address,
-    bytes.first_items(Int(entry.storable) - within),
-  )
+  :open(storable) = entry.state else panic("it was just opened")
+  @store_through(entry, proof_only(space.id), address, bytes.first_items(Int(storable) - within))
 }
 
 // Fails with the first fault that an access would meet. It takes a step for each region.

@@ -88,19 +88,19 @@ spec fn is_right(
   file = files.get(region.file) else return false
   file_page = region.shown_page(page)
   start = page_start(file_page, memory.page_size)
-  if start >= file.size or (entry.storable > 0 and not region.is_writable) { return false }
+  if start >= file.size or (entry.storable() > 0 and not region.is_writable) { return false }
 
   if memory.copy_at(space, page) is not none {
     region.sharing == :private
       and memory.role(entry.frame) == :private_copy(region.file, file_page)
-      and (entry.storable == 0
-        or (entry.storable == memory.page_size and not memory.is_joint(space, page)))
+      and (entry.storable() == 0
+        or (entry.storable() == memory.page_size and not memory.is_joint(space, page)))
   } else {
     (file.cached(file_page) else zero_frame) == entry.frame
-      and (entry.storable == 0
+      and (entry.storable() == 0
         or (region.sharing == :shared
           and file.is_dirty(file_page)
-          and entry.storable <= min(memory.page_size, file.size - start)))
+          and entry.storable() <= min(memory.page_size, file.size - start)))
   }
 }
 
@@ -166,7 +166,7 @@ proof fn entry_shows_what_is_seen(
 // shows.
 proof fn open_entry_has_its_role(machine: Machine, space: Id<Space>, page: Int, entry: Entry) {
   require Int.min_value() <= page <= Int.max_value()
-  require entry_at(machine.spaces, space, page) == entry, entry.storable > 0
+  require entry_at(machine.spaces, space, page) == entry, entry.storable() > 0
   claim machine.slot_at(space, page) is some(slot)
     and machine.memory.role(entry.frame)
       == if slot.sharing == :private {

@@ -156,7 +156,7 @@ spec fn Machine.is_ready(self, space: Id<Space>, page: Int) -> Bool {
 // part in that.
 spec fn Machine.takes_free_stores(self, space: Id<Space>, page: Int) -> Bool {
   entry = entry_at(@spaces, space, page) else return false
-  entry.storable > 0 or (entry.is_paused and @is_ready(space, page))
+  entry.storable() > 0 or (entry.state is :paused and @is_ready(space, page))
 }
 
 // A page that took free stores still does, unless it's unmapped, or has to be dirtied or copied.
@@ -189,7 +189,7 @@ spec fn costs_nothing(now: Machine, before: Machine) -> Bool {
 // Whether a page is shared, and its entry lets some stores in.
 spec fn Machine.is_open_and_shared(self, space: Id<Space>, page: Int) -> Bool {
   @slot_at(space, page)?.sharing == :shared
-    and (entry_at(@spaces, space, page)?.storable else 0) > 0
+    and (entry_at(@spaces, space, page)?.storable() else 0) > 0
 }
 
 // A page has a copy now, which starts as what it showed, and nothing else has changed.

@@ -167,7 +167,7 @@ fn Machine.mark_region(edit self, space: Id<Space>, first: Page, is_writable: Bo
 
   proved require marked is some(whole) and whole.first == first and every page: Int {
     if whole.has(page) and entry_at(@spaces, space, page) is some(entry) {
-      is_writable or entry.storable == 0
+      is_writable or entry.storable() == 0
     }
   }
 
@@ -193,9 +193,7 @@ fn Machine.pause_entries(edit self, space: Id<Space>, pages: PageRange) {
       == (old self).paused_entry(other, page, other == space and pages.has(page))
   }
 
-  _ = @spaces.at(space).entries.update_in(pages.first, pages.end, entry => {
-    Entry { frame: entry.frame, is_paused: entry.is_paused or entry.storable > 0 }
-  })
+  _ = @spaces.at(space).entries.update_in(pages.first, pages.end, entry => entry.paused())
 }
 
 // Lets stores into a writable page's entry again, with no page fault, if it was paused. Forks,
@@ -204,11 +202,11 @@ fn Machine.resume_entry(edit self, space: SpaceId, page: Page) {
   proved require @fault_in(space.id, page, :store) is none
   claim looks_same(self, old self), costs_nothing(self, old self)
   claim if (old self).takes_free_stores(space.id, page) {
-    (entry_at(@spaces, space.id, page)?.storable else 0) > 0
+    (entry_at(@spaces, space.id, page)?.storable() else 0) > 0
   }
 
   entry = @entry(space, page) else return
-  if not entry.is_paused { return }
+  if entry.state is not :paused { return }
 
   touched = @checked_region(space, page)
   storable = match touched.sharing {
@@ -220,7 +218,7 @@ fn Machine.resume_entry(edit self, space: SpaceId, page: Page) {
     }
   }
 
-  @spaces.at(space.id).entries.put(page, Entry { frame: entry.frame, storable: u32(storable) })
+  @spaces.at(space.id).entries.put(page, Entry { frame: entry.frame, state: :open(u32(storable)) })
 }
 
 // The claims above are written in these terms.
@@ -295,8 +293,11 @@ spec fn shows_the_same(piece: Region, whole: Region) -> Bool {
 // A page's entry, which is paused if it let stores in and the page `is_made_read_only`.
 spec fn Machine.paused_entry(self, space: Id<Space>, page: Int, is_made_read_only: Bool) -> Entry? {
   entry = try entry_at(@spaces, space, page)
-  if not is_made_read_only { return entry }
-  Entry { frame: entry.frame, is_paused: entry.is_paused or entry.storable > 0 }
+  if is_made_read_only and entry.state is :open(_) {
+    Entry { ..entry, state: :paused }
+  } else {
+    entry
+  }
 }
 
 // The region that has a page also has its own first page from `first` on, if there is one.

@@ -9,12 +9,30 @@ import ./region { Region }
 // `link` is the id of the region's interval in its file's tree.
 pub data LinkedRegion { region: Region, link: Int }
 
-// What a page table has for a page that has been touched. A store can go straight to the first
-// `storable` bytes of the frame. That's none of them unless the frame is a dirty page of a file or
-// a private copy that no other space holds. It never includes a shared byte past the file's end,
-// and stays as it is when the file grows, until a store needs more.
-// A paused entry let stores in until its page was made read-only, and is owed a free one.
-pub data Entry { frame: Frame, storable: u32 = 0, is_paused: Bool = false }
+// What a page table has for a page that has been touched. A load can use any entry.
+pub data Entry { frame: Frame, state: EntryState }
+
+// What an entry does for the next store.
+pub type EntryState =
+  // The store is a page fault.
+  | protected
+  // The store is free, since the frame is a dirty page of a file or a copy that the space holds
+  // alone. It can go straight to this many bytes at the frame's start. They never include a shared
+  // byte past the file's end, and stay as they are when the file grows, until a store needs more.
+  | open(Storable)
+  // The entry was open until its page was made read-only. Once that's writable again, the store is
+  // free unless it has the page to dirty or to copy.
+  | paused
+
+pub type Storable = u32 where it > 0
+
+// Takes away an entry's free store, whether it's open or paused.
+pub fn Entry.protected(self) -> Entry { Entry { ..self, state: :protected } }
+
+// Stops an open entry from letting stores in. One that's protected gains no free store by it.
+pub fn Entry.paused(self) -> Entry {
+  Entry { ..self, state: if @state is :protected { :protected } else { :paused } }
+}
 
 // Whether an entry in this region has a private copy, and not one of the file's frames.
 pub fn Entry.is_private_copy(self, region: Region, frames: Frames) -> Bool {
@@ -185,6 +203,11 @@ pub fn Space.remove_region(edit self, linked: LinkedRegion) {
 }
 
 // The claims above are written in these terms.
+
+// How many of the frame's bytes a store can go straight to.
+pub spec fn Entry.storable(self) -> Int {
+  if @state is :open(size) { Int(size) } else { 0 }
+}
 
 // The region that a page is in.
 pub spec fn Space.linked_at(self, page: Int) -> LinkedRegion? { region_with(@regions, page) }
