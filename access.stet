@@ -160,7 +160,8 @@ pub inline fn Machine.store(edit self, space: SpaceId, address: Int, bytes: [u8]
   }
 }
 
-// Returns false, having stored nothing, unless the page's entry allows the whole store.
+// The fast path. It returns false, having stored nothing, unless the page's entry is open for the
+// whole store. That needn't mean a page fault, which is for `frame_for_free_store` to decide.
 inline fn Machine.store_directly(edit self, space: SpaceId, address: Int, bytes: [u8]) -> Bool {
   spec page = page_at(address, old @memory.page_size)
   spec end_in_page = place_in_page(address, old @memory.page_size) + bytes.size
@@ -259,36 +260,17 @@ fn Machine.store_in_page(edit self, space: SpaceId, address: Int, bytes: [u8]) {
     @is_free_store(space.id, address, bytes.size)
   }
 
-  @resume_entry(space, @memory.page_of(address))
-  spec resumed = self
-  prove if (old self).is_free_store(space.id, address, bytes.size) {
-    page = page_at(address, @memory.page_size)
-    entry_at(@spaces, space.id, page) is some(entry)
-      and entry.storable() > 0
-      and (@slot_at(space.id, page)?.sharing == :shared or entry.storable() == @memory.page_size)
-  }
+  if @store_directly(space, address, bytes) { return }
 
-  if not @store_directly(space, address, bytes) { @fill_and_store(space, address, bytes) }
-  proof piece_is_stored_since(self, resumed, old self, space.id, address, bytes)
-}
+  (page, within) = (@memory.page_of(address), @memory.within_page(address))
+  region = @checked_region(space, page)
+  storable = @storable_size(region, page)
 
-fn Machine.fill_and_store(edit self, space: SpaceId, address: Int, bytes: [u8]) {
-  proved require 0 < bytes.size <= @memory.page_size - place_in_page(address, @memory.page_size)
-  proved require @fault_in(space.id, page_at(address, @memory.page_size), :store) is none
-  claim has_stored_piece(self, old self, space.id, address, bytes)
-  claim copies_only_as_needed(@memory, old @memory, space.id, address, address + bytes.size)
-  claim if (old self).lands_in_one_page(space.id, address, bytes.size) {
-    @is_free_store(space.id, address, bytes.size)
-  }
+  // A store that's wholly past the file's end mustn't dirty the page.
+  if within >= storable { return }
 
-  claim if (old self).is_open_and_shared(space.id, page_at(address, old @memory.page_size)) {
-    costs_nothing(self, old self)
-  }
-
-  within = @memory.within_page(address)
-  entry = @fill_for_store(space, @memory.page_of(address), within) else return
-  :open(storable) = entry.state else panic("it was just opened")
-  @store_through(entry, proof_only(space.id), address, bytes.first_items(Int(storable) - within))
+  entry = @open_entry(space, page, region, storable)
+  @store_through(entry, proof_only(space.id), address, bytes.first_items(storable - within))
 }
 
 // Fails with the first fault that an access would meet. It takes a step for each region.

@@ -186,12 +186,6 @@ spec fn costs_nothing(now: Machine, before: Machine) -> Bool {
 
 // The rest is for the proof.
 
-// Whether a page is shared, and its entry lets some stores in.
-spec fn Machine.is_open_and_shared(self, space: Id<Space>, page: Int) -> Bool {
-  @slot_at(space, page)?.sharing == :shared
-    and (entry_at(@spaces, space, page)?.storable() else 0) > 0
-}
-
 // A page has a copy now, which starts as what it showed, and nothing else has changed.
 spec fn has_copied(now: Machine, before: Machine, space: Id<Space>, page: Int) -> Bool {
   same_files(now, before) and same_mappings(now, before) and every other: Id<Space>, at: Int {
@@ -256,24 +250,6 @@ spec fn has_stored_piece(
             }
         }
     }
-}
-
-// A change that nobody can see makes no difference to what a store after it does.
-proof fn piece_is_stored_since(
-  now: Machine,
-  middle: Machine,
-  before: Machine,
-  space: Id<Space>,
-  address: Int,
-  bytes: [u8],
-) {
-  require Int.min_value() <= address <= Int.max_value()
-  require looks_same(middle, before), has_stored_piece(now, middle, space, address, bytes)
-  claim has_stored_piece(now, before, space, address, bytes)
-
-  prove every at: Int { middle.seen(space, at) == before.seen(space, at) } by {
-    same_is_seen(middle, before, space, at)
-  }
 }
 
 // Storing bytes[..done] and then the piece bytes[done..end] stores bytes[..end].

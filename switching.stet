@@ -196,31 +196,6 @@ fn Machine.pause_entries(edit self, space: Id<Space>, pages: PageRange) {
   _ = @spaces.at(space).entries.update_in(pages.first, pages.end, entry => entry.paused())
 }
 
-// Lets stores into a writable page's entry again, with no page fault, if it was paused. Forks,
-// flushes and truncates may have come since, so this waits for a store and looks at the page then.
-fn Machine.resume_entry(edit self, space: SpaceId, page: Page) {
-  proved require @fault_in(space.id, page, :store) is none
-  claim looks_same(self, old self), costs_nothing(self, old self)
-  claim if (old self).takes_free_stores(space.id, page) {
-    (entry_at(@spaces, space.id, page)?.storable() else 0) > 0
-  }
-
-  entry = @entry(space, page) else return
-  if entry.state is not :paused { return }
-
-  touched = @checked_region(space, page)
-  storable = match touched.sharing {
-    :private => if @memory.hold_count(entry.frame) == 1 { @page_size() } else { return }
-    :shared => {
-      file_page = touched.file_page(page)
-      if @files.at(touched.file).is_clean(file_page) { return }
-      @bytes_in_page(touched.file, file_page)
-    }
-  }
-
-  @spaces.at(space.id).entries.put(page, Entry { frame: entry.frame, state: :open(u32(storable)) })
-}
-
 // The claims above are written in these terms.
 
 // A space's mappings among `pages` are as asked, and no other space has changed.
