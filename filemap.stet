@@ -4,7 +4,8 @@ pub module
 
 must terminate
 
-part access, agreement, entries, forking, mappings, meaning, storing, switching
+part access, entries, flushing, forking, mappings, switching
+part agreement, meaning, storing
 
 import idmap { Id, IdMap }
 import ./core/file { File, Offset, PageRange, View, all_pages }
@@ -335,83 +336,6 @@ fn Machine.shrink(edit self, file: Id<File>, size: Offset) {
     same_copies(self, old self)
 
   @files.at(file).shrink_to(proof_only(file), edit @memory, size)
-}
-
-// Writes all of a file's dirty pages to the disk, as fsync does, and returns the runs in order.
-pub fn Machine.flush(edit self, file: FileId) -> ignorable List<Run> {
-  claim has_flushed(self, old self, file.id, all_pages),
-    are_dirty_runs(result, old self, file, all_pages)
-
-  @flush_pages(file, all_pages)
-}
-
-// Like `flush`, for just the pages that a range of bytes touches.
-pub fn Machine.flush_range(edit self, file: FileId, offset: Int, size: Int) -> ignorable List<Run>
-    fails Refusal {
-  claim succeeds == is_range(offset, size)
-  claim if fails problem { problem == :out_of_range }
-  claim if fails { identical(self, old self) }
-  claim if succeeds {
-    pages = (old self).pages_touched(offset, size)
-    has_flushed(self, old self, file.id, pages) and are_dirty_runs(result, old self, file, pages)
-  }
-
-  @flush_pages(file, @pages_touched(offset, size))
-}
-
-fn Machine.flush_pages(edit self, file: FileId, pages: PageRange) -> List<Run> {
-  claim has_flushed(self, old self, file.id, pages), are_dirty_runs(result, old self, file, pages)
-  claim every run in result {
-    page_start(pages.first, @memory.page_size) <= run.offset
-      and run.offset + run.size <= page_start(pages.end, @memory.page_size)
-  }
-
-  // It only looks for the mappings of pages that it writes back.
-  claim before File.views_of(_, sought) {
-    every page: Int {
-      if sought.has(page) { pages.has(page) and (old self).is_dirty(file.id, page) }
-    }
-  }
-
-  var runs = List<Run>(), from = pages.first
-  while @files.at(file.id).first_dirty_run(from, pages.end) is some(dirty) {
-    spec done = PageRange { first: pages.first, end: from }
-
-    decreases pages.end - from
-    invariant from == pages.first or pages.first < from <= pages.end
-    invariant has_flushed(self, old self, file.id, done), are_dirty_runs(runs, old self, file, done)
-    invariant runs.is_empty() or from == pages.end or not (old self).is_dirty(file.id, from)
-    invariant every run in runs { run.offset + run.size <= page_start(from, @memory.page_size) }
-
-    @write_back(file.id, dirty)
-    runs.push(@run_of(file, dirty))
-    from = dirty.end
-  }
-
-  runs
-}
-
-fn Machine.write_back(edit self, file: Id<File>, pages: PageRange) {
-  proved require every page: Int {
-    if pages.has(page) { @is_dirty(file, page) }
-  }
-
-  claim has_flushed(self, old self, file, pages)
-
-  @protect_entries(file, pages)
-  @files.at(file).write_back(proof_only(file), edit @memory, pages)
-}
-
-// The bytes of a file that are in some of its pages. The last page's end may not be an Int.
-fn Machine.run_of(self, file: FileId, pages: PageRange) -> Run {
-  claim result.file == file and result.offset == page_start(pages.first, @memory.page_size)
-  claim @size_of(file.id) is some(size)
-    and result.offset + result.size == min(page_start(pages.end, @memory.page_size), size)
-
-  offset = @memory.start_of(pages.first)
-  last_offset = @memory.start_of(pages.end - 1)
-  end = last_offset + min(@memory.page_size, @file_size(file) - last_offset)
-  Run { file, offset, size: end - offset }
 }
 
 fn Machine.pages_touched(self, start: Int, size: Int) -> PageRange {
