@@ -4,7 +4,7 @@ pub module
 
 must terminate
 
-part access, entries, flushing, forking, mappings, switching
+part access, entries, flushing, forking, links, mappings, switching
 part agreement, meaning, storing
 
 import idmap { Id, IdMap }

@@ -139,28 +139,6 @@ fn Machine.switch_part(
   @mark_region(space, part.first, is_writable)
 }
 
-// Splits the region that has a page in two, unless it starts there.
-fn Machine.split_at(edit self, space: Id<Space>, page: Page) {
-  claim same_but_links(@files, @spaces, old @files, old @spaces)
-  claim every other: Id<Space>, at: Int {
-    if other == space and linked_at(old @spaces, space, at) is some(was) and was.region.has(page) {
-      linked_at(@spaces, space, at) is some(now)
-        and shows_the_same(now.region, was.region)
-        and now.region.is_writable == was.region.is_writable
-        and now.region.first == (if at < page { was.region.first } else { page })
-        and now.region.end == (if at < page { page } else { was.region.end })
-    } else {
-      linked_at(@spaces, other, at)?.region == linked_at(old @spaces, other, at)?.region
-    }
-  }
-
-  linked = @spaces.at(space).linked_region_at(page) else return
-  below = linked.region.part_in(0, page) else return
-  above = linked.region.part_in(page, Int.max_value()) else panic("the region has the page")
-  relink(edit @files, edit @spaces, space, linked, below)
-  link(edit @files, edit @spaces, space, above)
-}
-
 // Marks the region that starts at a page as read-only or writable.
 fn Machine.mark_region(edit self, space: Id<Space>, first: Page, is_writable: Bool) {
   spec marked = linked_at(old @spaces, space, first)?.region
@@ -257,12 +235,6 @@ spec fn is_piece(
     } else {
       piece.first == end and piece.end == whole.end and piece.is_writable == whole.is_writable
     }
-}
-
-spec fn shows_the_same(piece: Region, whole: Region) -> Bool {
-  piece.file == whole.file
-    and piece.sharing == whole.sharing
-    and piece.file_first == whole.shown_page(piece.first)
 }
 
 // A page's entry, which is paused if it let stores in and the page `is_made_read_only`.
