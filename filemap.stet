@@ -4,7 +4,7 @@ pub module
 
 must terminate
 
-part access, entries, flushing, forking, links, mappings, switching
+part access, entries, flushing, links, listings, mappings, spaces, switching
 part agreement, meaning, storing
 
 import idmap { Id, IdMap }

@@ -1,6 +1,27 @@
-// Forking an address space, and the private copies that spaces then hold jointly.
+// Creating, removing and forking address spaces, and the private copies that they hold.
 
 part of filemap
+
+// Creates an address space with nothing mapped.
+pub fn Machine.create_space(edit self) -> SpaceId {
+  claim @has_space(result) and not (old self).has_space(result)
+  claim same_files(self, old self), same_slots(self, old self), same_copies(self, old self)
+
+  SpaceId { id: @spaces.add(Space.new()) }
+}
+
+pub fn Machine.has_space(self, space: SpaceId) -> Bool { @spaces.has(space.id) }
+
+// Unmaps everything in a space, as a process's exit does, and ends its id.
+pub fn Machine.remove_space(edit self, space: SpaceId) {
+  claim has_unmapped(self, old self, space.id, all_pages)
+  claim every other: SpaceId {
+    @has_space(other) == ((old self).has_space(other) and other != space)
+  }
+
+  @unmap_pages(space, all_pages)
+  _ = @spaces.remove(space.id)
+}
 
 // Creates a space that has the same mappings as `parent` and sees the same bytes, as fork does. No
 // page is copied: the two hold the parent's private copies jointly, until either stores to one.
