@@ -5,7 +5,7 @@ pub module
 must terminate
 
 part access, entries, flushing, links, listings, mappings, spaces, switching
-part agreement, meaning, storing
+part agreement, law_terms, meaning, storing
 
 import idmap { Id, IdMap }
 import ./core/file { File, Offset, PageRange, View, all_pages }
