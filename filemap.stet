@@ -322,15 +322,11 @@ pub fn Machine.truncate(edit self, file: FileId, size: Int) fails Refusal {
   if size >= @file_size(file) { return @grow(file.id, size) }
 
   @cut_entries(file.id, size)
-  proof one_cut_is_enough(self, old self, file.id, size)
   @shrink(file.id, size)
 }
 
 fn Machine.shrink(edit self, file: Id<File>, size: Offset) {
-  proved require every space: Id<Space>, page: Int {
-    entry_at(@spaces, space, page) == @entry_once_cut(space, page, file, size)
-  }
-
+  proved require @entries_stop_at(file, size)
   claim has_resized(self, old self, file, size),
     same_mappings(self, old self),
     same_copies(self, old self)
