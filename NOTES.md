@@ -41,6 +41,7 @@ These hold for every space, forked or not.
   at once, without a flush.
 - A page is dirtied just when a write or a shared store puts a byte of the file in it, even if that byte
   is unchanged.
+- Shortening a file cuts a joint copy for all its holders, and what's left is still one copy, held jointly.
 - A run covers whole pages, except that it stops at the file's end.
 - `sync` flushes a page whoever dirtied it. Its runs come file by file, in the order that the range
   first shows the files, and then in order of offset.
@@ -59,6 +60,10 @@ These hold for every space, forked or not.
 ### Counts
 - Page faults go by address. A space that maps one page of a file twice takes a first store's fault at
   each, and a child takes its own for a shared page that its parent had dirtied.
+- A fork changes no count. The child starts with entries for just its parent's private copies, and they
+  count as `dropped` when it loses them. Loading those copies is free in both spaces. Each space's next
+  store to one is a page fault, which only counts as `copied` if it's still held jointly. The child's
+  other pages fault as a new space's would.
 - A shared store whose bytes are all dropped counts nothing.
 - Switching adds no page fault to a load or a store. It doesn't spare the first store to a page its
   fault, or the first since the page was cut off, or since a flush or a fork that came while it was
