@@ -31,7 +31,8 @@ fn Machine.fill_for_load(edit self, space: SpaceId, page: Page) -> Entry {
   entry
 }
 
-// How many of a page's bytes keep what's stored to them. A shared page's stop at its file's end.
+// How many of a page's bytes can be stored to. In a shared page, that's those before the file's
+// end.
 fn Machine.storable_size(self, region: Region, page: Page) -> Int {
   match region.sharing {
     :private => @page_size()

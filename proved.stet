@@ -290,7 +290,6 @@ pub fn dirtied_page_takes_no_fault(
   proof place_is_remainder(address, page_size)
   proof place_is_remainder(offset, page_size)
   proof byte_is_mapped(mapping, at, page_size)
-  prove machine.shares_page(mapping, page, file_page)
 
   machine.store(mapping.space, address, [1])
   prove machine.shares_page(mapping, page, file_page)

@@ -268,20 +268,15 @@ proof fn pieces_add_up(
   require has_stored_piece(now, middle, space, address + done, bytes[done..end])
   claim has_stored(now, before, space, address, bytes[..end])
 
-  page_size = before.memory.page_size
   first = address + done
   prove every at in address..address + end {
     middle.target_of(space, at) == before.target_of(space, at)
   }
 
   if before.place_at(space, first) is some(start) {
-    prove every at in first..address + end { page_at(at, page_size) == page_at(first, page_size) }
+    // The piece is in one page, so its addresses show consecutive bytes of one file.
     prove every at in first..address + end {
       before.place_at(space, at) == Place { file: start.file, offset: start.offset + at - first }
-    }
-
-    prove every offset in start.offset..start.offset + end - done {
-      page_at(offset, page_size) == page_at(start.offset, page_size)
     }
 
     prove every offset in start.offset..start.offset + end - done {
