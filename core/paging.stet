@@ -63,3 +63,15 @@ pub proof fn place_is_remainder(position: Int, page_size: PageSize) {
   require position >= 0
   claim place_in_page(position, page_size) == position % page_size
 }
+
+// Counting bytes from a page boundary crosses into new pages just as counting from 0 does.
+pub proof fn pages_repeat(start: Int, at: Int, page_size: PageSize) {
+  spec page = page_at(start, page_size) + page_at(at, page_size)
+
+  require place_in_page(start, page_size) == 0
+
+  claim page_at(start + at, page_size) == page
+  claim place_in_page(start + at, page_size) == place_in_page(at, page_size)
+
+  prove page_start(page, page_size) == start + page_start(page_at(at, page_size), page_size)
+}
