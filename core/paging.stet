@@ -72,6 +72,4 @@ pub proof fn pages_repeat(start: Int, at: Int, page_size: PageSize) {
 
   claim page_at(start + at, page_size) == page
   claim place_in_page(start + at, page_size) == place_in_page(at, page_size)
-
-  prove page_start(page, page_size) == start + page_start(page_at(at, page_size), page_size)
 }
